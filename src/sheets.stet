@@ -1,0 +1,26 @@
+// CSV files as spreadsheets save and open them.
+import csv
+
+pub data MissingColumn { name: Text }
+
+pub MissingColumn is Shown {
+  fn text(self) -> LogLine { "there's no column named {@name}" }
+}
+
+// Returns each record with the row number that a spreadsheet shows for it. A missing column is a
+// failure even if there are no rows, so an empty file can't pass for a game with no text.
+pub fn read<T: csv.Csv + Owned>(sheet: Str) -> List<(Int, T)> {
+  var reader = csv.named_reader(sheet, csv.guess_separator(sheet))
+  reader.rename_columns(name => name.trim().lower_ascii())
+  for name in csv.column_names<T>() {
+    if not reader.names.has(name) { fail MissingColumn { name } }
+  }
+
+  var rows = List<(Int, T)>()
+  while reader.next() {
+    if reader.row.all(cell => cell.is_blank()) { continue }
+    rows.push((reader.row_number, reader.decode<T>()))
+  }
+
+  rows
+}
