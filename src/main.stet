@@ -2,16 +2,21 @@
 import cli
 import io
 import ./folder
+import ./words
 
 // Orders translations of the game text in lines.csv.
 type Command =
-  | status  // count the lines
+  | status  // count the lines and their words
 
 Command is cli.Cli
 
 fn run(command: Command) -> u8 {
   match command {
-    :status => Console.print(folder.read_lines().size.with_noun("line", "lines"))
+    :status => {
+      lines = folder.read_lines()
+      total = lines.sum(line => words.of(line.wording.text).size)
+      Console.print("{lines.size.with_noun("line", "lines")}, {total.with_noun("word", "words")}")
+    }
   }
 
   0

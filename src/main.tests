@@ -15,7 +15,7 @@ fn in_studio(scene: fn()) {
 
 test "the lines are counted" {
   in_studio(() => {
-    expect run_command("status") == CommandResult { stdout: "2 lines\n" }
+    expect run_command("status") == CommandResult { stdout: "2 lines, 11 words\n" }
   })
 }
 

@@ -3,4 +3,4 @@
 set -eu
 
 printf 'id,text,context\ngate,Stanna!,Vakt\n' > lines.csv
-test "$("$PROGRAM" status)" = "1 line"
+test "$("$PROGRAM" status)" = "1 line, 1 word"

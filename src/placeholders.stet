@@ -1,0 +1,107 @@
+// The parts of a line that the game fills in or acts on, and that a translation has to keep:
+// {name}, <tag> and printf's %s, %d and %f.
+
+// `prose` is the text with a space in place of each placeholder.
+pub data Parts { prose: Text, placeholders: List<Text> }
+
+pub fn split(text: Str) -> Parts {
+  var parts = Parts { prose: "", placeholders: [] }, copied = 0, at = 0
+  while at < text.size {
+    rest = text.bytes[at..]
+    if rest.starts_with("\{\{") or rest.starts_with("%%") {
+      at += 2  // A doubled sign stands for the sign itself.
+    } else if leading_size(rest) is some(size) {
+      parts.prose.add("{text[copied..at]} ")
+      parts.placeholders.push(text[at..at + size])
+      at += size
+      copied = at
+    } else {
+      at += 1
+    }
+  }
+
+  parts.prose.add(text[copied..])
+  parts
+}
+
+const name_enders = ascii_set("\{} \t\n")
+const tag_enders = ascii_set("<>\n")
+const format_options = ascii_set("0123456789$.")
+
+// Returns the size of the placeholder that `rest` starts with, if it starts with one.
+fn leading_size(rest: [u8]) -> Int? {
+  opener = try rest.first()
+  inside = rest[1..]
+  match opener {
+    '{' => {
+      end = try inside.find_in(name_enders)
+      if inside[end] == '}' { end + 2 } else { none }
+    }
+    '<' => {
+      initial = try (inside.strip_prefix("/") else inside).first()
+      end = try inside.find_in(tag_enders)
+      if initial.is_letter() and inside[end] == '>' { end + 2 } else { none }
+    }
+    '%' => {
+      end = inside.skip(0, format_options)
+      if (try inside.get(end)) is 's' | 'd' | 'f' { end + 2 } else { none }
+    }
+    else => none
+  }
+}
+
+pub type Mismatch = missing(Text) | extra(Text) | reordered
+
+// Says what's wrong with a translation's placeholders, given those of its source text.
+pub fn mismatch(source: [Text], translated: [Text]) -> Mismatch? {
+  // If it finds nothing wrong, no placeholder was lost and none was made up.
+  claim if result is none {
+    every placeholder in source {
+      uses_of(translated, placeholder) >= uses_of(source, placeholder)
+    }
+  }
+
+  claim if result is none {
+    every placeholder in source { translated.has(placeholder) }
+  }
+
+  claim if result is none {
+    every placeholder in translated { source.has(placeholder) }
+  }
+
+  claim if source == translated { result is none }
+
+  for placeholder in source {
+    if uses_of(translated, placeholder) < uses_of(source, placeholder) {
+      return :missing(placeholder)
+    }
+  }
+
+  for placeholder in translated {
+    if uses_of(translated, placeholder) > uses_of(source, placeholder) {
+      return :extra(placeholder)
+    }
+  }
+
+  if source.filter(is_positional) != translated.filter(is_positional) { return :reordered }
+  none
+}
+
+fn uses_of(placeholders: [Text], wanted: Str) -> Int {
+  placeholders.count(placeholder => placeholder == wanted)
+}
+
+// The game fills these in from left to right, so they can't change places.
+fn is_positional(placeholder: Text) -> Bool {
+  placeholder == "\{}"
+    or placeholder.starts_with("\{:")
+    or (placeholder.starts_with("%") and not placeholder.has('$'))
+}
+
+pub fn Mismatch.message(self) -> Text {
+  match self {
+    :missing(placeholder) => "the translation is missing {placeholder}"
+    :extra(placeholder) => "the translation has an extra {placeholder}"
+    :reordered => "the translation has unnumbered placeholders in another order"
+  }
+}

@@ -1,0 +1,37 @@
+fn check(source: Str, translation: Str) -> Mismatch? {
+  mismatch(split(source).placeholders, split(translation).placeholders)
+}
+
+test "each kind of placeholder is found" {
+  expect split(`<color=red>{föremål}</color> väger %.2f kg, sa %1$s {0:N2}`).placeholders
+    == ["<color=red>", `{föremål}`, "</color>", "%.2f", "%1$s", `{0:N2}`]
+  expect split("Gå<br>hem").prose == "Gå hem"
+}
+
+test "signs in ordinary prose aren't placeholders" {
+  text =
+    each("50% skada", "50%ig", "100%%s", `{{namn}}`, `{ hej }`, "a < b > c", "<3 >", "%", `{`, "</")
+  expect split(text) == Parts { prose: text, placeholders: [] }
+}
+
+test "a translation may move named and numbered placeholders" {
+  expect check(`{a} slår {b}`, `{b} wird von {a} geschlagen`) is none
+  expect check("%1$s har %2$d", "%2$d hat %1$s") is none
+  expect check("%s har %d", "%d hat %s") == :reordered
+}
+
+test "a translation may not lose, rename or add one" {
+  expect check(`Hej {name}`, "Hallo") == :missing(`{name}`)
+  expect check(`Hej {name}`, `Hallo {Name}`) == :missing(`{name}`)
+  expect check("%s och %s", "%s und") == :missing("%s")
+  expect check("<b>Nej</b>", "<b>Nein<b>") == :missing("</b>")
+  expect check("Hej", "Hallo %s") == :extra("%s")
+}
+
+const pieces: List<Text> = [`{`, "}", "<", ">", "/", "%", "$", "1", "s", "å", " "]
+
+test "any jumble of signs is split with nothing lost" (choices: List<u8>) {
+  text = choices.map(choice => pieces[Int(choice) % pieces.size]).join("")
+  parts = split(text)
+  expect parts.prose.size + parts.placeholders.sum(placeholder => placeholder.size - 1) == text.size
+}
