@@ -52,8 +52,12 @@ fn leading_size(rest: [u8]) -> Int? {
 
 pub type Mismatch = missing(Text) | extra(Text) | reordered
 
-// Says what's wrong with a translation's placeholders, given those of its source text.
-pub fn mismatch(source: [Text], translated: [Text]) -> Mismatch? {
+// Says what's wrong with a translation's placeholders, if anything.
+pub fn check(source: Str, translation: Str) -> Mismatch? {
+  mismatch(split(source).placeholders, split(translation).placeholders)
+}
+
+fn mismatch(source: [Text], translated: [Text]) -> Mismatch? {
   // If it finds nothing wrong, no placeholder was lost and none was made up.
   claim if result is none {
     every placeholder in source {

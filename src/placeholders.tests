@@ -1,7 +1,3 @@
-fn check(source: Str, translation: Str) -> Mismatch? {
-  mismatch(split(source).placeholders, split(translation).placeholders)
-}
-
 test "each kind of placeholder is found" {
   expect split(`<color=red>{föremål}</color> väger %.2f kg, sa %1$s {0:N2}`).placeholders
     == ["<color=red>", `{föremål}`, "</color>", "%.2f", "%1$s", `{0:N2}`]

@@ -1,0 +1,150 @@
+// Everything that has ever been ordered, and what became of it.
+//
+// A translation belongs to the wording that was sent, and never to a line's id. So when a line
+// changes there's nothing to invalidate: its new wording just isn't in the ledger yet.
+import ./lines { Line, Wording }
+import ./placeholders
+import ./pricing { Work }
+
+pub data Job { language: Text, wording: Wording }
+pub type Progress = away | canceled | returned(translation: Text)
+
+// `line_id` is only there to help people find the line.
+pub data Item { job: Job, line_id: Text, vendor: Text, order: Int, work: Work, progress: Progress }
+
+// Vendors know an item by its number, which counts from 1 through all orders.
+pub fn item_number(position: Size) -> Int { position + 1 }
+
+pub type Ledger { pub readonly items: List<Item> = [], positions: Map<Job, Size> = Map() }
+  // The same text and context are never ordered twice for one language.
+  claim every a in 0..@items.size {
+    every b in 0..a { @items[a].job != @items[b].job }
+  }
+
+  // Nothing that was ordered is forgotten, reworded or moved to another order or band.
+  claim every method { remembers(old @items, @items) }
+
+  // The index is never stale.
+  claim every at in 0..@items.size { @positions.get(@items[at].job) == at }
+  claim every job, at in @positions { at < @items.size and @items[at].job == job }
+
+spec fn remembers(before: [Item], after: [Item]) -> Bool {
+  before.size <= after.size and every at in 0..before.size {
+    after[at] == Item { ..before[at], progress: after[at].progress }
+  }
+}
+
+pub fn Ledger.new() -> Ledger { Ledger {} }
+
+pub data AlreadyOrdered { job: Job }
+
+pub AlreadyOrdered is Shown {
+  fn text(self) -> LogLine { "{@job.wording.text} is ordered twice for {@job.language}" }
+}
+
+// Returns the new item's position.
+pub fn Ledger.add(edit self, item: Item) -> Size {
+  claim fails == (old @items).any(earlier => earlier.job == item.job)
+  claim if succeeds { @items == old @items + [item] and result == old @items.size }
+
+  if @positions.has(item.job) { fail AlreadyOrdered { job: item.job } }
+  position = @items.size
+  @positions[item.job] = position
+  @items.push(item)
+  position
+}
+
+pub fn Ledger.find(self, job: Job) -> Size? {
+  claim if result is some(at) { at < @items.size and @items[at].job == job }
+  claim if result is none {
+    every item in @items { item.job != job }
+  }
+
+  @positions.get(job)
+}
+
+// A line is finished in a language when this returns its translation.
+pub fn Ledger.translation(self, line: Line, language: Str) -> Text? {
+  // A translation of outdated wording never marks the current line finished.
+  claim if result is some(translation) {
+    any item in @items {
+      item.job.wording.text == line.wording.text
+        and item.job.wording.context == line.wording.context
+        and item.job.language == language
+        and item.progress == :returned(translation)
+    }
+  }
+
+  // A translation of the current wording always does.
+  claim every item in @items {
+    if item.job.wording == line.wording
+        and item.job.language == language
+        and item.progress is :returned(translation) {
+      result == translation
+    }
+  }
+
+  position = try @find(Job { language, wording: line.wording })
+  if @items[position].progress is :returned(translation) { translation } else { none }
+}
+
+// Cancels what's away but no longer in the game, and returns those items' positions.
+pub fn Ledger.cancel_unneeded(edit self, current: [Line]) -> List<Size> {
+  claim @items.size == old @items.size
+
+  // Work that the game still needs is never canceled, and nor is work that has come back.
+  claim every at in 0..@items.size {
+    @items[at].progress
+      == if is_unneeded((old @items)[at], current) { :canceled } else { (old @items)[at].progress }
+  }
+
+  claim every at in result { at < @items.size and is_unneeded((old @items)[at], current) }
+
+  needed = Set.of(current.map(line => line.wording))
+  var canceled = List<Size>()
+  for at in 0..@items.size {
+    if @items[at].progress is :away and not needed.has(@items[at].job.wording) {
+      @items[at].progress = :canceled
+      canceled.push(at)
+    }
+  }
+
+  canceled
+}
+
+spec fn is_unneeded(item: Item, current: [Line]) -> Bool {
+  item.progress is :away and every line in current { line.wording != item.job.wording }
+}
+
+// Withdraws a cancellation, since the same wording can't be ordered again.
+pub fn Ledger.reinstate(edit self, position: Size) {
+  require position < @items.size and @items[position].progress is :canceled
+
+  @items[position].progress = :away
+}
+
+pub type Refusal = unknown_item | other_wording | bad_placeholders(placeholders.Mismatch)
+
+// Keeps a translation, even of a canceled item, and returns the progress that it replaces.
+// `wording` is what stood beside the translation in the vendor's file.
+pub fn Ledger.accept(edit self, number: Int, wording: Wording, translation: Str) -> Progress {
+  claim if fails { @items == old @items }
+
+  // It's filed under the wording that the translator saw, and nowhere else.
+  claim @items.size == old @items.size
+  claim every at in 0..@items.size { at == number - 1 or @items[at] == (old @items)[at] }
+  claim if succeeds { @items[number - 1].progress == :returned(translation) }
+  claim succeeds
+    == (1 <= number <= @items.size
+      and @items[number - 1].job.wording == wording
+      and placeholders.check(wording.text, translation) is none)
+
+  if not (1 <= number <= @items.size) { fail Refusal.unknown_item }
+  edit item = @items[number - 1]
+  if item.job.wording != wording { fail Refusal.other_wording }
+  if placeholders.check(wording.text, translation) is some(mismatch) {
+    fail Refusal.bad_placeholders(mismatch)
+  }
+
+  replace(edit item.progress, :returned(translation))
+}
