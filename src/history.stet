@@ -1,0 +1,31 @@
+// When each line was seen to change, which decides whether it's worth sending yet.
+import time { Date }
+import ./config { Hold }
+import ./lines { Line, Wording }
+
+pub data Edits { latest: Wording, dates: List<Date> }
+
+// A line that's removed is kept here, in case it comes back.
+pub data History { by_id: Map<Text, Edits> = Map() }
+
+// Appearing for the first time isn't a change.
+pub fn History.observe(edit self, current: [Line], today: Date) {
+  for line in current {
+    edit edits = @by_id.get_or_insert_by(line.id, () => Edits { latest: line.wording, dates: [] })
+    if edits.latest != line.wording {
+      edits.latest = line.wording
+      edits.dates.push(today)
+    }
+  }
+}
+
+pub fn History.is_changing_often(self, id: Str, hold: Hold, today: Date) -> Bool {
+  // A line that's left alone is released, even if a wrong clock dated a change far in the future.
+  claim if result {
+    @by_id.get(id) is some(edits)
+      and any date in edits.dates { -hold.days < time.days_between(date, today) < hold.days }
+  }
+
+  edits = @by_id.get(id) else return false
+  edits.dates.count(date => time.days_between(date, today).abs() < hold.days) >= hold.changes
+}
