@@ -24,3 +24,12 @@ pub fn read<T: csv.Csv + Owned>(sheet: Str) -> List<(Int, T)> {
 
   rows
 }
+
+// Writes a sheet for people to open. A cell that a spreadsheet would run as a formula, such as the
+// dialogue "- Hej", gets a ' before it. The byte-order mark makes Excel read "åäö" properly.
+pub fn write(header: [Text], rows: [List<Text>]) -> Text {
+  var writer = csv.Writer.for_people(',', List.filled(header.size, csv.ColumnFormat.words))
+  writer.write_row(header)
+  for row in rows { writer.write_row(row) }
+  "\u{feff}{writer.take_text()}"
+}
