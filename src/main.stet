@@ -1,17 +1,48 @@
 // The command line. Each command reads the working folder, asks the rules, and prints a report.
 import cli
 import io
+import time
 import ./folder
+import ./reports
+import ./studio { Policy }
 import ./words
 
-// Orders translations of the game text in lines.csv.
+// Orders translations of the game text in lines.csv, from the vendors in settings.json.
 type Command =
-  | status  // count the lines and their words
+  | init                 // start an empty ledger in this folder
+  | order(OrderOptions)  // write orders, estimates and notices to outbox/
+  | status               // count the lines and their words
+
+data OrderOptions {
+  dry_run: Bool,  // say what would be sent, and change nothing
+  top_up: Bool,   // send batches that are too small, and pay the vendor's minimum
+  no_hold: Bool,  // send lines even if they're still changing often
+}
 
 Command is cli.Cli
 
+fn order(options: OrderOptions) -> Text {
+  policy = Policy { may_top_up: options.top_up, holds_back: not options.no_hold }
+  if options.dry_run {
+    var state = folder.load()
+    return reports.of_round(run_round(edit state, policy)) + "Dry run: nothing was saved\n"
+  }
+
+  (round, written) = folder.change((edit state) => run_round(edit state, policy))
+  reports.of_round(round) + reports.of_written(written)
+}
+
+// The lines are read here, after any wait for another run, so that stale text can't undo that run.
+fn run_round(edit state: studio.Studio, policy: Policy) -> studio.Round {
+  state.run_round(folder.read_lines(), folder.read_config(), policy, today())
+}
+
+fn today() -> time.Date { time.date(Clock.now()) }
+
 fn run(command: Command) -> u8 {
   match command {
+    :init => folder.start_ledger()
+    :order(options) => print(order(options))
     :status => {
       lines = folder.read_lines()
       total = lines.sum(line => words.of(line.wording.text).size)
@@ -21,6 +52,8 @@ fn run(command: Command) -> u8 {
 
   0
 }
+
+fn print(text: Str) { io.with_stdout(add => add(text)) }
 
 fn main() -> u8 {
   command = cli.read<Command>("batches") catch e { return cli.report(e) }

@@ -1,5 +1,5 @@
 // These tests run the real main on a simulated machine.
-import server/scenarios { CommandResult, run_command, write_file }
+import server/scenarios { CommandResult, read_file, remove_file, run_command, write_file }
 
 with scenarios
 
@@ -9,9 +9,33 @@ const first_draft = """
   hello,"Välkommen hem, \{name}!",Mor
   """
 
+const settings = `{"vendors": [{"name": "nordord", "currency": "SEK", "minimum": 10,`
+  + `"rates": {"de": 1.5}, "discounts": {"close": 50}}]}`
+
+const first_sheet = "outbox/nordord/order-0001-de.csv"
+
 fn in_studio(scene: fn()) {
-  scenarios.run(main, autostart: false, files: [("lines.csv", first_draft)], scene)
+  files: List<(Str, [u8])> = [("lines.csv", first_draft), ("settings.json", settings)]
+  scenarios.run(main, autostart: false, files: files, () => {
+    expect run_command("init") == CommandResult {}
+    scene()
+  })
 }
+
+// Runs a command that has to succeed, and returns the lines that it prints.
+fn output_of(arguments: Str) -> List<Text> {
+  outcome = run_command(arguments)
+  expect (outcome.exit_code, outcome.stderr) == (0, "")
+  outcome.stdout.lines().map(line => copy line)
+}
+
+fn refusal(message: Str) -> CommandResult {
+  CommandResult { exit_code: 2, stderr: "batches: {message}\n" }
+}
+
+fn rewrite(before: Str, after: Str) { write_file("lines.csv", first_draft.replace(before, after)) }
+
+fn contents_of(path: Str) -> Text { read_file(path) else panic("the file should exist") }
 
 test "the lines are counted" {
   in_studio(() => {
@@ -24,5 +48,83 @@ test "a mistake in lines.csv is reported with its place" {
     write_file("lines.csv", "{first_draft}\ngate,Stopp!,Vakt")
     expect run_command("status")
       == CommandResult { exit_code: 2, stderr: "batches: lines.csv: row 4 repeats the id gate\n" }
+  })
+}
+
+test "an order is written once, even if its files are then moved away" {
+  in_studio(() => {
+    expect output_of("order") == [
+      "Order 1 to nordord: 11 words, 16.50 SEK",
+      "Wrote outbox/nordord/order-0001-de.csv",
+      "Wrote outbox/nordord/order-0001-estimate.txt",
+    ]
+    remove_file(first_sheet)
+    expect output_of("order") == ["Nothing new to send"]
+    expect read_file(first_sheet) is none
+  })
+}
+
+test "a dry run changes nothing" {
+  in_studio(() => {
+    before = contents_of("ledger.json")
+    expect output_of("order --dry-run")
+      == ["Order 1 to nordord: 11 words, 16.50 SEK", "Dry run: nothing was saved"]
+    expect contents_of("ledger.json") == before and read_file(first_sheet) is none
+  })
+}
+
+test "a cancellation goes at once, and a small batch only with a top-up" {
+  in_studio(() => {
+    _ = output_of("order")
+    rewrite("staden", "byn")
+    expect output_of("order") == [
+      "Notice 1 to nordord: cancel 1 item",
+      "Order 2 to nordord: 9 words, 13.50 SEK",
+      "Wrote outbox/nordord/notice-0001-cancel.csv",
+      "Wrote outbox/nordord/order-0002-de.csv",
+      "Wrote outbox/nordord/order-0002-estimate.txt",
+    ]
+    write_file("lines.csv", contents_of("lines.csv").replace("hem", "hit"))
+    expect output_of("order") == [
+      "Notice 2 to nordord: cancel 1 item",
+      "Waiting for nordord's minimum: 2 words, 7.00 SEK short",
+      "Wrote outbox/nordord/notice-0002-cancel.csv",
+    ]
+    expect output_of("order --top-up")[0]
+      == "Order 3 to nordord: 2 words, 10.00 SEK, of which 7.00 is a top-up"
+  })
+}
+
+test "a line that keeps changing goes out after a week, or on request" {
+  is_in_a_hurry = each(false, true)
+  in_studio(() => {
+    for place in ["staden", "byn", "borgen"] {
+      rewrite("staden", place)
+      _ = output_of("order")
+    }
+
+    expect output_of("order") == ["Nothing new to send", "Held back for changing often: 1 line"]
+    if not is_in_a_hurry { scenarios.move_clock(scenarios.day * 7) }
+    command = if is_in_a_hurry { "order --no-hold" } else { "order" }
+    expect output_of(command)[0] == "Order 3 to nordord: 9 words, 13.50 SEK"
+    expect output_of("order") == ["Nothing new to send"]
+  })
+}
+
+test "a ledger that's lost, damaged or out of date doesn't lead to a second order" {
+  in_studio(() => {
+    empty = contents_of("ledger.json")
+    _ = output_of("order")
+    expect run_command("init") == refusal(`"ledger.json": it already exists`)
+
+    write_file("ledger.json", contents_of("ledger.json").first_bytes(100))
+    expect run_command("order").stderr.starts_with("batches: ledger.json: ")
+    remove_file("ledger.json")
+    expect run_command("order")
+      == refusal("there's no ledger.json here. Restore it, or run `batches init` for a new game")
+    write_file("ledger.json", empty)
+    expect run_command("order")
+      == refusal("\"{first_sheet}\" isn't in the ledger. Is ledger.json an old copy?")
+    expect contents_of("ledger.json") == empty
   })
 }

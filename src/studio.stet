@@ -4,7 +4,7 @@ import ./batching { Batch, Order }
 import ./config { Config }
 import ./documents { Action, Document, Notice }
 import ./history { History }
-import ./ledger { Ledger }
+import ./ledger { Job, Ledger }
 import ./lines { Line }
 import ./words
 
@@ -18,7 +18,12 @@ pub data Studio {
 
 pub data Policy { may_top_up: Bool = false, holds_back: Bool = true }
 
-pub data Round { notices: List<Notice> = [], orders: List<Order> = [], too_small: List<Batch> = [] }
+pub data Round {
+  notices: List<Notice> = [],
+  orders: List<Order> = [],
+  too_small: List<Batch> = [],
+  held_lines: Int = 0,
+}
 
 pub fn Studio.run_round(
   edit self,
@@ -28,12 +33,16 @@ pub fn Studio.run_round(
   today: Date,
 ) -> Round {
   @history.observe(current, today)
-  ready = current.filter(line => {
-    is_held = policy.holds_back and @history.is_changing_often(line.id, settings.hold, today)
-    not is_held and not words.of(line.wording.text).is_empty()
-  })
+  var round = Round {}, ready = List<Line>()
+  for line in current {
+    if not has_words(line) { continue }
+    if policy.holds_back and @history.is_changing_often(line.id, settings.hold, today) {
+      if settings.languages().any(language => @is_unsent(line, language)) { round.held_lines += 1 }
+    } else {
+      ready.push(line)
+    }
+  }
 
-  var round = Round {}
   canceled = @ledger.cancel_unneeded(current)
   round.notices.append(@notify(:cancel, canceled))
   reinstated = @reinstate_needed(ready, settings)
@@ -51,6 +60,14 @@ pub fn Studio.run_round(
   }
 
   round
+}
+
+// A line such as "..." has nothing to translate.
+pub fn has_words(line: Line) -> Bool { not words.of(line.wording.text).is_empty() }
+
+fn Studio.is_unsent(self, line: Line, language: Str) -> Bool {
+  position = @ledger.find(Job { language, wording: line.wording }) else return true
+  @ledger.items[position].progress is :canceled
 }
 
 // Reinstates the canceled items whose wording is back in the game, and returns their positions.
