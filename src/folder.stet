@@ -19,6 +19,8 @@ pub fn read_config() -> Config {
   config.parse(text) catch e { fail error.other("settings.json: {e}") }
 }
 
+pub fn read_returned(path: Path) -> Text { io.read_text(path) }
+
 data Saved { items: List<Item>, history: History, notices_sent: Int, unwritten: List<Document> }
 Saved is json.Json { is_saved = true }
 

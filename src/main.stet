@@ -1,17 +1,22 @@
 // The command line. Each command reads the working folder, asks the rules, and prints a report.
 import cli
+import error
 import io
 import time
 import ./folder
 import ./reports
+import ./returns
 import ./studio { Policy }
 import ./words
 
 // Orders translations of the game text in lines.csv, from the vendors in settings.json.
 type Command =
-  | init                 // start an empty ledger in this folder
-  | order(OrderOptions)  // write orders, estimates and notices to outbox/
-  | status               // count the lines and their words
+  | init                   // start an empty ledger in this folder
+  | order(OrderOptions)    // write orders, estimates and notices to outbox/
+  | receive(files: Files)  // check filled-in order sheets, and keep their translations
+  | status                 // count the lines and their words
+
+type Files = List<cli.File> where it.size > 0
 
 data OrderOptions {
   dry_run: Bool,  // say what would be sent, and change nothing
@@ -37,12 +42,33 @@ fn run_round(edit state: studio.Studio, policy: Policy) -> studio.Round {
   state.run_round(folder.read_lines(), folder.read_config(), policy, today())
 }
 
+// Returns 1 if any row was refused. If a file can't be read, nothing is kept from any of them.
+fn receive(files: [cli.File]) -> u8 {
+  var report = "", exit_code: u8 = 0
+  (_, written) = folder.change((edit state) => {
+    in_game = Set.of(folder.read_lines().map(line => line.wording))
+    for file in files {
+      sheet = folder.read_returned(file.path())
+      rows = returns.receive(edit state.ledger, sheet, in_game) catch e {
+        fail error.other("{file}: {e}")
+      }
+
+      report += reports.of_returned(file.text(), rows)
+      if rows.any(row => row.verdict is :refused(_)) { exit_code = 1 }
+    }
+  })
+
+  print(report + reports.of_written(written))
+  exit_code
+}
+
 fn today() -> time.Date { time.date(Clock.now()) }
 
 fn run(command: Command) -> u8 {
   match command {
     :init => folder.start_ledger()
     :order(options) => print(order(options))
+    :receive(files) => return receive(files)
     :status => {
       lines = folder.read_lines()
       total = lines.sum(line => words.of(line.wording.text).size)

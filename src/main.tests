@@ -12,10 +12,20 @@ const first_draft = """
 const settings = `{"vendors": [{"name": "nordord", "currency": "SEK", "minimum": 10,`
   + `"rates": {"de": 1.5}, "discounts": {"close": 50}}]}`
 
+const german = """
+  item,context,text,translation
+  1,Vakt,Ingen får gå in i staden efter mörkrets inbrott.,Nachts darf niemand in die Stadt.
+  2,Mor,"Välkommen hem, \{name}!","Willkommen daheim, \{name}!"
+  """
+
 const first_sheet = "outbox/nordord/order-0001-de.csv"
 
 fn in_studio(scene: fn()) {
-  files: List<(Str, [u8])> = [("lines.csv", first_draft), ("settings.json", settings)]
+  files: List<(Str, [u8])> = [
+    ("lines.csv", first_draft),
+    ("settings.json", settings),
+    ("back.csv", german),
+  ]
   scenarios.run(main, autostart: false, files: files, () => {
     expect run_command("init") == CommandResult {}
     scene()
@@ -126,5 +136,37 @@ test "a ledger that's lost, damaged or out of date doesn't lead to a second orde
     expect run_command("order")
       == refusal("\"{first_sheet}\" isn't in the ledger. Is ledger.json an old copy?")
     expect contents_of("ledger.json") == empty
+  })
+}
+
+test "a missing placeholder is reported, and the row can be sent again" {
+  in_studio(() => {
+    _ = output_of("order")
+    write_file("bad.csv", german.replace(`daheim, {name}`, "daheim"))
+    expect run_command("receive bad.csv") == CommandResult {
+      exit_code: 1,
+      stdout: "bad.csv: 1 accepted, 1 refused\n  row 3, item 2: the translation is missing \{name}\n",
+    }
+
+    expect output_of("receive back.csv") == ["back.csv: 1 unchanged, 1 accepted"]
+  })
+}
+
+test "if one file can't be read, none is received" {
+  in_studio(() => {
+    _ = output_of("order")
+    expect run_command("receive back.csv lines.csv")
+      == refusal("lines.csv: there's no column named item")
+    expect output_of("receive back.csv") == ["back.csv: 2 accepted"]
+  })
+}
+
+test "an outdated translation makes the new wording cheaper" {
+  in_studio(() => {
+    _ = output_of("order")
+    rewrite("staden", "byn")
+    expect output_of("receive back.csv") == ["back.csv: 1 outdated, 1 accepted"]
+    expect output_of("order")
+      == ["Nothing new to send", "Waiting for nordord's minimum: 9 words, 3.25 SEK short"]
   })
 }

@@ -1,6 +1,9 @@
 // What the commands print.
+import printf
 import ./batching { Batch }
 import ./documents { Document }
+import ./ledger { Refusal }
+import ./returns { Checked, Verdict }
 import ./studio { Round }
 
 pub fn of_round(round: Round) -> Text {
@@ -35,4 +38,35 @@ fn word_count(batch: Batch) -> Text { batch.words().with_noun("word", "words") }
 
 pub fn of_written(written: [Document]) -> Text {
   written.map(document => "Wrote outbox/{document.vendor}/{document.name}\n").join("")
+}
+
+pub fn of_returned(file_name: Str, rows: [Checked]) -> Text {
+  var counts = Map<Text, Int>(), problems = ""
+  for row in rows {
+    counts.increment(verdict_name(row.verdict))
+    if row.verdict is :refused(refusal) {
+      problem = "row {row.row_number}, item {row.item}: {refusal_text(refusal)}"
+      problems += "  {printf.replace_control_chars(problem)}\n"
+    }
+  }
+
+  summary = counts.map((name, count) => "{count} {name}").join(", ")
+  "{printf.replace_control_chars(file_name)}: {if rows.is_empty() { "no rows" } else { summary }}\n{problems}"
+}
+
+table verdict_name(verdict: Verdict) -> Str {
+  :accepted   => "accepted"
+  :corrected  => "corrected"
+  :unchanged  => "unchanged"
+  :outdated   => "outdated"
+  :blank      => "blank"
+  :refused(_) => "refused"
+}
+
+fn refusal_text(refusal: Refusal) -> Text {
+  match refusal {
+    :unknown_item => "no such item was ordered"
+    :other_wording => "the text or context isn't what was ordered"
+    :bad_placeholders(mismatch) => mismatch.message()
+  }
 }

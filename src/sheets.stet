@@ -10,7 +10,7 @@ pub MissingColumn is Shown {
 // Returns each record with the row number that a spreadsheet shows for it. A missing column is a
 // failure even if there are no rows, so an empty file can't pass for a game with no text.
 pub fn read<T: csv.Csv + Owned>(sheet: Str) -> List<(Int, T)> {
-  var reader = csv.named_reader(sheet, csv.guess_separator(sheet))
+  var reader = csv.named_reader(sheet, separator_of(sheet))
   reader.rename_columns(name => name.trim().lower_ascii())
   for name in csv.column_names<T>() {
     if not reader.names.has(name) { fail MissingColumn { name } }
@@ -23,6 +23,12 @@ pub fn read<T: csv.Csv + Owned>(sheet: Str) -> List<(Int, T)> {
   }
 
   rows
+}
+
+// Only the header is consulted, since punctuation in dialogue can fool `csv.guess_separator`.
+fn separator_of(sheet: Str) -> csv.Separator {
+  (header, _) = sheet.trim_start().cut('\n')
+  if header.has('\t') { '\t' } else if header.count(";") > header.count(",") { ';' } else { ',' }
 }
 
 // Writes a sheet for people to open. A cell that a spreadsheet would run as a formula, such as the

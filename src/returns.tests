@@ -1,0 +1,72 @@
+import ./batching
+import ./config
+import ./documents
+import ./lines { Line }
+
+// Orders one line into German, and returns the sheet that the vendor gets.
+fn send(edit ordered: Ledger, line: Line) -> Text {
+  settings = `{"vendors": [{"name": "v", "currency": "SEK", "minimum": 0, "rates": {"de": 1}}]}`
+  decision = batching.order_from(edit ordered, [line], config.parse(settings).vendors[0], false)
+  :placed(order) = decision else panic("the line is new")
+  documents.for_order(order)[0].contents
+}
+
+fn verdicts_on(rows: [Text], is_in_game: Bool = true) -> List<Verdict> {
+  wording = Wording("Hej %s", "Mor")
+  var ordered = Ledger(), in_game = Set<Wording>()
+  _ = send(edit ordered, Line { id: "a", wording })
+  if is_in_game { in_game.add(wording) }
+  sheet = "item;text;context;translation\n" + rows.join("\n")
+  receive(edit ordered, sheet, in_game).map(checked => checked.verdict)
+}
+
+test "a row can be sent again or corrected, and a blank one erases nothing" {
+  rows =
+    ["Hallo %s", "\u{a0}", "Hallo %s", "Hi %s"].map(translation => "1;Hej %s;Mor;{translation}")
+  expect verdicts_on(rows) == [:accepted, :blank, :unchanged, :corrected]
+}
+
+test "a translation of wording that has left the game is outdated" {
+  expect verdicts_on(["1;Hej %s;Mor;Hallo %s"], is_in_game: false) == [:outdated]
+}
+
+test "a bad row is refused, and doesn't stop the rest" {
+  rows: List<Text> = [
+    "x;Hej %s;Mor;Hallo %s",
+    "1;Hej då %s;Mor;Tschüss %s",
+    "1;Hej %s;Far;Hallo %s",
+    "1;Hej %s;Mor;Hallo",
+    "1;Hej %s;Mor;Hallo %s",
+  ]
+  expect verdicts_on(rows) == [
+    :refused(:unknown_item),
+    :refused(:other_wording),
+    :refused(:other_wording),
+    :refused(:bad_placeholders(:missing("%s"))),
+    :accepted,
+  ]
+}
+
+const pieces: List<Text> = [
+  "-", "=", "'", "\"", ",", ";", "\t", "\r", "\n", " ", "007", "å", "%s", "|",
+]
+
+fn expect_round_trip(text: Str, separator: csv.Separator) {
+  line = Line { id: "a", wording: Wording(text, text) }
+  var ordered = Ledger()
+  var cells = csv.rows(send(edit ordered, line), ',')
+  cells[1][4] = cells[1][3]  // The translator copies the text.
+
+  var writer = csv.Writer.for_programs(separator)
+  for row in cells { writer.write_row(row) }
+  expect receive(edit ordered, writer.take_text(), Set.of([line.wording]))[0].verdict == :accepted
+  expect ordered.translation(line, "de") == line.wording.text
+}
+
+test "any text survives the trip through an order sheet" (choices: List<u8>) {
+  text = choices.map(choice => pieces[Int(choice) % pieces.size]).join("") + "1"
+  separators: List<csv.Separator> = [',', ';', '\t']
+  for separator in separators { expect_round_trip(text, separator) }
+}
+
+test "a comma in a cell isn't taken for the separator" { expect_round_trip("\r-,1", ';') }
