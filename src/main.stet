@@ -6,15 +6,16 @@ import time
 import ./folder
 import ./reports
 import ./returns
+import ./status
 import ./studio { Policy }
-import ./words
 
 // Orders translations of the game text in lines.csv, from the vendors in settings.json.
 type Command =
-  | init                   // start an empty ledger in this folder
-  | order(OrderOptions)    // write orders, estimates and notices to outbox/
-  | receive(files: Files)  // check filled-in order sheets, and keep their translations
-  | status                 // count the lines and their words
+  | init                     // start an empty ledger in this folder
+  | order(OrderOptions)      // write orders, estimates and notices to outbox/
+  | receive(files: Files)    // check filled-in order sheets, and keep their translations
+  | status(language: Text?)  // count the lines in each state, or list a language's unfinished ones
+  | export(language: Text)   // print a language's finished lines as CSV
 
 type Files = List<cli.File> where it.size > 0
 
@@ -62,6 +63,24 @@ fn receive(files: [cli.File]) -> u8 {
   exit_code
 }
 
+fn overview() -> Text {
+  state = folder.load()
+  current = folder.read_lines()
+  settings = folder.read_config()
+  reports.of_counts(settings.languages().map(language => {
+    status.count(language, status.of_all(state, current, language, settings.hold, today()))
+  }))
+}
+
+fn statuses_in(language: Str) -> List<status.LineStatus> {
+  settings = folder.read_config()
+  if not settings.languages().any(code => code == language) {
+    fail error.other("no vendor in settings.json has a rate for {language}")
+  }
+
+  status.of_all(folder.load(), folder.read_lines(), language, settings.hold, today())
+}
+
 fn today() -> time.Date { time.date(Clock.now()) }
 
 fn run(command: Command) -> u8 {
@@ -69,11 +88,9 @@ fn run(command: Command) -> u8 {
     :init => folder.start_ledger()
     :order(options) => print(order(options))
     :receive(files) => return receive(files)
-    :status => {
-      lines = folder.read_lines()
-      total = lines.sum(line => words.of(line.wording.text).size)
-      Console.print("{lines.size.with_noun("line", "lines")}, {total.with_noun("word", "words")}")
-    }
+    :status(none) => print(overview())
+    :status(some(language)) => print(reports.of_unfinished(statuses_in(language)))
+    :export(language) => print(reports.of_finished(statuses_in(language)))
   }
 
   0

@@ -47,12 +47,6 @@ fn rewrite(before: Str, after: Str) { write_file("lines.csv", first_draft.replac
 
 fn contents_of(path: Str) -> Text { read_file(path) else panic("the file should exist") }
 
-test "the lines are counted" {
-  in_studio(() => {
-    expect run_command("status") == CommandResult { stdout: "2 lines, 11 words\n" }
-  })
-}
-
 test "a mistake in lines.csv is reported with its place" {
   in_studio(() => {
     write_file("lines.csv", "{first_draft}\ngate,Stopp!,Vakt")
@@ -168,5 +162,31 @@ test "an outdated translation makes the new wording cheaper" {
     expect output_of("receive back.csv") == ["back.csv: 1 outdated, 1 accepted"]
     expect output_of("order")
       == ["Nothing new to send", "Waiting for nordord's minimum: 9 words, 3.25 SEK short"]
+  })
+}
+
+test "a line is finished and exported only while it has the wording that was translated" {
+  in_studio(() => {
+    expect output_of("status de") == ["gate   waiting", "hello  waiting"]
+    _ = output_of("order")
+    rewrite("staden", "byn")
+    expect output_of("status de") == ["gate   waiting", "hello  away in order 1, as item 2"]
+
+    _ = output_of("receive back.csv")
+    expect output_of("status")
+      == ["language  finished  away  held  waiting", "de               1     0     0        1"]
+    expect output_of("export de") == ["id,text", `hello,"Willkommen daheim, {name}!"`]
+
+    write_file("lines.csv", first_draft)
+    expect output_of("status de").is_empty()
+    expect output_of("export de")[1] == "gate,Nachts darf niemand in die Stadt."
+  })
+}
+
+test "a line with no words is exported as it is, but only for a known language" {
+  in_studio(() => {
+    write_file("lines.csv", "{first_draft}\npause,...,")
+    expect output_of("export de") == ["id,text", "pause,..."]
+    expect run_command("export fi") == refusal("no vendor in settings.json has a rate for fi")
   })
 }

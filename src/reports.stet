@@ -1,9 +1,12 @@
 // What the commands print.
+import csv
 import printf
+import unicode
 import ./batching { Batch }
 import ./documents { Document }
 import ./ledger { Refusal }
 import ./returns { Checked, Verdict }
+import ./status { Counts, LineStatus }
 import ./studio { Round }
 
 pub fn of_round(round: Round) -> Text {
@@ -69,4 +72,38 @@ fn refusal_text(refusal: Refusal) -> Text {
     :other_wording => "the text or context isn't what was ordered"
     :bad_placeholders(mismatch) => mismatch.message()
   }
+}
+
+pub fn of_counts(languages: [Counts]) -> Text {
+  var rows: List<List<Text>> = [["language", "finished", "away", "held", "waiting"]]
+  for Counts { language, finished, away, held, waiting } in languages {
+    rows.push([language, "{finished}", "{away}", "{held}", "{waiting}"])
+  }
+
+  unicode.format_table(rows, [:left, :right, :right, :right, :right])
+}
+
+pub fn of_unfinished(statuses: [LineStatus]) -> Text {
+  var rows = List<List<Text>>()
+  for line in statuses {
+    match line.status {
+      :finished(_) => {}
+      :away(order, item) => rows.push([line.id, "away in order {order}, as item {item}"])
+      :held => rows.push([line.id, "held"])
+      :waiting => rows.push([line.id, "waiting"])
+    }
+  }
+
+  unicode.format_table(rows, [])
+}
+
+// The game reads this, so its cells aren't marked for a spreadsheet.
+pub fn of_finished(statuses: [LineStatus]) -> Text {
+  var writer = csv.Writer.for_programs(',', line_ending: :lf)
+  writer.write_row(["id", "text"])
+  for line in statuses {
+    if line.status is :finished(translation) { writer.write_row([line.id, translation]) }
+  }
+
+  writer.take_text()
 }

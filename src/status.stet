@@ -1,0 +1,65 @@
+// Where each current line stands in a language.
+import time { Date }
+import ./config { Hold }
+import ./ledger { Job, item_number }
+import ./lines { Line }
+import ./studio { Studio }
+
+pub type Status =
+  | finished(translation: Text)
+  | away(order: Int, item: Int)
+  | held     // it's still changing often
+  | waiting  // it goes out with the next order or notice
+
+pub fn of(state: Studio, line: Line, language: Str, hold: Hold, today: Date) -> Status {
+  // A line with words is finished exactly when its current wording has been translated.
+  claim if studio.has_words(line) {
+    match result {
+      :finished(translation) => state.ledger.translation(line, language) == translation
+      else => state.ledger.translation(line, language) is none
+    }
+  }
+
+  if state.ledger.translation(line, language) is some(translation) { return :finished(translation) }
+  if state.ledger.find(Job { language, wording: line.wording }) is some(position) {
+    item = state.ledger.items[position]
+    if item.progress is :away { return :away(item.order, item_number(position)) }
+  }
+
+  if not studio.has_words(line) { return :finished(line.wording.text) }
+  if state.history.is_changing_often(line.id, hold, today) { :held } else { :waiting }
+}
+
+pub data LineStatus { id: Text, status: Status }
+
+pub fn of_all(
+  state: Studio,
+  current: [Line],
+  language: Str,
+  hold: Hold,
+  today: Date,
+) -> List<LineStatus> {
+  current.map(line => LineStatus { id: line.id, status: of(state, line, language, hold, today) })
+}
+
+pub data Counts {
+  language: Text,
+  finished: Int = 0,
+  away: Int = 0,
+  held: Int = 0,
+  waiting: Int = 0,
+}
+
+pub fn count(language: Str, statuses: [LineStatus]) -> Counts {
+  var counts = Counts { language }
+  for line in statuses {
+    match line.status {
+      :finished(_) => counts.finished += 1
+      :away(_, _) => counts.away += 1
+      :held => counts.held += 1
+      :waiting => counts.waiting += 1
+    }
+  }
+
+  counts
+}
