@@ -63,7 +63,7 @@ test "an order is written once, even if its files are then moved away" {
       "Wrote outbox/nordord/order-0001-estimate.txt",
     ]
     remove_file(first_sheet)
-    expect output_of("order") == ["Nothing new to send"]
+    expect output_of("order") == ["No new orders or notices"]
     expect read_file(first_sheet) is none
   })
 }
@@ -107,11 +107,12 @@ test "a line that keeps changing goes out after a week, or on request" {
       _ = output_of("order")
     }
 
-    expect output_of("order") == ["Nothing new to send", "Held back for changing often: 1 line"]
+    expect output_of("order")
+      == ["No new orders or notices", "Held back for changing often: 1 line"]
     if not is_in_a_hurry { scenarios.move_clock(scenarios.day * 7) }
     command = if is_in_a_hurry { "order --no-hold" } else { "order" }
     expect output_of(command)[0] == "Order 3 to nordord: 9 words, 13.50 SEK"
-    expect output_of("order") == ["Nothing new to send"]
+    expect output_of("order") == ["No new orders or notices"]
   })
 }
 
@@ -161,7 +162,7 @@ test "an outdated translation makes the new wording cheaper" {
     rewrite("staden", "byn")
     expect output_of("receive back.csv") == ["back.csv: 1 outdated, 1 accepted"]
     expect output_of("order")
-      == ["Nothing new to send", "Waiting for nordord's minimum: 9 words, 3.25 SEK short"]
+      == ["No new orders or notices", "Waiting for nordord's minimum: 9 words, 3.25 SEK short"]
   })
 }
 
@@ -188,5 +189,48 @@ test "a line with no words is exported as it is, but only for a known language" 
     write_file("lines.csv", "{first_draft}\npause,...,")
     expect output_of("export de") == ["id,text", "pause,..."]
     expect run_command("export fi") == refusal("no vendor in settings.json has a rate for fi")
+  })
+}
+
+// Leaves one order away, and a rewrite that calls for a cancellation and another order.
+fn with_a_rewrite_pending(scene: fn()) {
+  in_studio(() => {
+    _ = output_of("order")
+    rewrite("staden", "byn")
+    scene()
+  })
+}
+
+table Concurrent | arguments: Str {
+  order          | "order --top-up"
+  receive        | "receive back.csv"
+  status         | "status de"
+}
+
+test "two commands at once act as if one ran after the other" (
+  first: Concurrent,
+  second: Concurrent,
+) {
+  with_a_rewrite_pending(() => scenarios.check_concurrent(first.arguments, second.arguments))
+}
+
+test "whatever fails, an order is made once, and the next run writes its files" {
+  with_a_rewrite_pending(() => scenarios.check_all_or_nothing("order", reads: ["status de"]))
+}
+
+test "whatever fails, a sheet is received whole or not at all" {
+  with_a_rewrite_pending(() => scenarios.check_all_or_nothing("receive back.csv"))
+}
+
+test "an order that couldn't be written is written later, and not placed again" {
+  in_studio(() => {
+    write_file("outbox/nordord", "a file where the folder should be")
+    expect run_command("order").exit_code == 2
+    remove_file("outbox/nordord")
+    expect output_of("order") == [
+      "No new orders or notices",
+      "Wrote outbox/nordord/order-0001-de.csv",
+      "Wrote outbox/nordord/order-0001-estimate.txt",
+    ]
   })
 }

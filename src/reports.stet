@@ -24,7 +24,7 @@ pub fn of_round(round: Round) -> Text {
     text += "\n"
   }
 
-  if text.is_empty() { text += "Nothing new to send\n" }
+  if text.is_empty() { text += "No new orders or notices\n" }
   for batch in round.too_small {
     text += "Waiting for {batch.vendor.name}'s minimum: {word_count(batch)}, "
     text += "{batch.estimate.top_up} {batch.vendor.currency} short\n"
