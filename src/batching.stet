@@ -112,6 +112,16 @@ pub fn order_from(
 ) -> Decision {
   claim if succeeds and result is :placed(order) { is_priced_fairly(order.batch) }
 
+  // An order has only work that was never ordered before, and the ledger remembers all of it.
+  claim if succeeds and result is :placed(order) {
+    order.first_position == old ordered.items.size
+      and ordered.items.size == order.first_position + order.batch.quotes.size
+      and every at in 0..order.batch.quotes.size {
+        ordered.items[order.first_position + at].job == order.batch.quotes[at].job
+          and every earlier in old ordered.items { earlier.job != order.batch.quotes[at].job }
+      }
+  }
+
   // No order goes out below the minimum, and no top-up is paid unless it was asked for.
   claim if succeeds and result is :placed(order) {
     order.batch.estimate.total >= vendor.minimum

@@ -98,6 +98,11 @@ pub fn Ledger.cancel_unneeded(edit self, current: [Line]) -> List<Size> {
       == if is_unneeded((old @items)[at], current) { :canceled } else { (old @items)[at].progress }
   }
 
+  // The notice lists just what was canceled.
+  claim every at in 0..@items.size {
+    if is_unneeded((old @items)[at], current) { result.has(at) }
+  }
+
   claim every at in result { at < @items.size and is_unneeded((old @items)[at], current) }
 
   needed = Set.of(current.map(line => line.wording))

@@ -54,6 +54,12 @@ pub type Mismatch = missing(Text) | extra(Text) | reordered
 
 // Says what's wrong with a translation's placeholders, if anything.
 pub fn check(source: Str, translation: Str) -> Mismatch? {
+  claim if result is none {
+    every placeholder in split(source).placeholders {
+      split(translation).placeholders.has(placeholder)
+    }
+  }
+
   mismatch(split(source).placeholders, split(translation).placeholders)
 }
 
