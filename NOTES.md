@@ -4,6 +4,10 @@
 - **What if a line goes back to a wording whose order was canceled?** The spec forbids ordering it
   twice, yet it still needs a translation. So the cancellation is withdrawn: the first vendor gets a
   reinstatement notice for the same item, in its first price band. Do the vendors' terms allow that?
+- **What if a vendor is replaced while work is away?** It can't be ordered again, so the items and
+  their notices stay with the first vendor. Anyone can fill in and return the original sheet.
+- **What does a cancellation save?** That depends on how far the vendor got, so a notice gives words
+  and bands but no credit. It doesn't reprice the rest of the order, such as a repeat of that text.
 - **Is a vendor's minimum money or words, and is it for each language?** It's taken as money, for
   one order, over all of that vendor's languages.
 - **Which placeholders does the game use?** It's taken to use `{name}`, `%s` and `<tag>`, as
@@ -17,3 +21,25 @@
 5. A translation that has lost a placeholder never gets into the game.
 6. Work that the game still needs is never canceled.
 7. A crash, or two runs at once, never loses an order or leaves one that isn't remembered.
+
+## Other rules
+- Every change of case, punctuation or spacing is a new wording. How "å" or a line break is stored
+  isn't one, and nor is a new id. Lines with the same wording share one item and one translation.
+- A word is what stands between spaces and has a letter or a digit. Placeholders aren't words.
+- A line with no words, such as "...", is never ordered. It's finished, and exported as it is.
+- Likeness ignores case, placeholders and the punctuation around words, but only the very same text
+  is 100% alike. Of equal matches, the one that was ordered last is used.
+- Work that's still away earns no discount for a later order. An outdated translation does.
+- Only a real run of `order` records that a line changed. Days are counted in UTC. A new line hasn't
+  changed, so it isn't held back.
+- A cancellation goes at once. A reinstatement waits for a held line, but not for the minimum.
+- Dropping a language from settings.json doesn't cancel what's away, but nothing is reinstated in it.
+- Each language has one vendor, and a lower-case code. A new code is a new language.
+- A returned row needs `item`, `text`, `context` and `translation`. A blank or refused row changes
+  nothing. A translation of a canceled item is kept. The last one received replaces an earlier one.
+- If one of the files given to `receive` can't be read, nothing is kept from any of them.
+- CSV that comes in may have commas, semicolons or tabs. In a vendor's sheet, a cell that a
+  spreadsheet would run or convert, such as "- Hej", gets a ' before it, which `receive` takes off.
+- After a crash, the next `order` or `receive` writes the interrupted run's files, under the same
+  names and numbers, even those that had already been written.
+- `order` stops if ledger.json is missing, or if a new file's name is already taken in the outbox.
