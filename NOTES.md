@@ -43,3 +43,5 @@
 - After a crash, the next `order` or `receive` writes the interrupted run's files, under the same
   names and numbers, even those that had already been written.
 - `order` stops if ledger.json is missing, or if a new file's name is already taken in the outbox.
+- Runs take turns by ledger.lock, which belongs to the user who made it. Between runs it can be
+  removed, so that another user can take over the folder.

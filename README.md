@@ -65,7 +65,8 @@ Only tested:
   with trying every earlier line.
 - That all unsent work does get ordered, and when lines are held back or reinstated. Generated
   histories of edits and returns are compared with a plain model.
-- The command line, and reading and writing each file.
+- The command line, reading and writing each file, and handing the proved rules the right lines,
+  rates and discounts.
 - That a kill, a power cut, a failing disk or two runs at once can't lose an order or place it twice.
 
 With 100,000 lines in ten languages, a command takes 2 to 8 seconds and up to 1.8 GB of memory.

@@ -89,6 +89,14 @@ pub fn charges(language: Str, work: [Work], rate: Rate, discounts: Discounts) ->
     result.sum(charge => charge.work.words) == work.sum(line => line.words)
   }
 
+  claim if succeeds {
+    every charge in result {
+      charge.discount == discounts.in_band(charge.work.band)
+        and charge.amount.units
+          == (rate.units * charge.work.words * (100 - charge.discount) + 5000) / 10_000
+    }
+  }
+
   var rows = List<Charge>()
   for total in tally(work) {
     if total.words == 0 { continue }
