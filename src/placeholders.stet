@@ -54,31 +54,43 @@ pub type Mismatch = missing(Text) | extra(Text) | reordered
 
 // Says what's wrong with a translation's placeholders, if anything.
 pub fn check(source: Str, translation: Str) -> Mismatch? {
+  claim (result is none) == agree(split(source).placeholders, split(translation).placeholders)
+
+  // If it finds nothing wrong, no placeholder was lost and none was made up.
   claim if result is none {
     every placeholder in split(source).placeholders {
       split(translation).placeholders.has(placeholder)
     }
   }
 
-  mismatch(split(source).placeholders, split(translation).placeholders)
-}
-
-fn mismatch(source: [Text], translated: [Text]) -> Mismatch? {
-  // If it finds nothing wrong, no placeholder was lost and none was made up.
   claim if result is none {
-    every placeholder in source {
-      uses_of(translated, placeholder) >= uses_of(source, placeholder)
+    every placeholder in split(translation).placeholders {
+      split(source).placeholders.has(placeholder)
     }
   }
 
-  claim if result is none {
-    every placeholder in source { translated.has(placeholder) }
-  }
+  mismatch(split(source).placeholders, split(translation).placeholders)
+}
 
-  claim if result is none {
-    every placeholder in translated { source.has(placeholder) }
-  }
+// Each placeholder is used as often in one as in the other, and the unnumbered ones are in order.
+pub spec fn agree(source: [Text], translated: [Text]) -> Bool {
+  source.filter(each => is_unnumbered(each)) == translated.filter(each => is_unnumbered(each))
+    and (every placeholder in translated { source.has(placeholder) })
+    and every placeholder in source {
+      translated.count(each => each == placeholder) == source.count(each => each == placeholder)
+    }
+}
 
+spec fn is_unnumbered(placeholder: Text) -> Bool {
+  if placeholder.starts_with("%") {
+    not placeholder.has('$')
+  } else {
+    placeholder == "\{}" or placeholder.starts_with("\{:")
+  }
+}
+
+fn mismatch(source: [Text], translated: [Text]) -> Mismatch? {
+  claim (result is none) == agree(source, translated)
   claim if source == translated { result is none }
 
   for placeholder in source {

@@ -13,7 +13,15 @@ test "signs in ordinary prose aren't placeholders" {
 test "a translation may move named and numbered placeholders" {
   expect check(`{a} slår {b}`, `{b} wird von {a} geschlagen`) is none
   expect check("%1$s har %2$d", "%2$d hat %1$s") is none
-  expect check("%s har %d", "%d hat %s") == :reordered
+  expect check(`{0} har {1:N2}`, `{1:N2} hat {0}`) is none
+  expect check("<b>%s</b> <i>nu</i>", "<i>jetzt</i> <b>%s</b>") is none
+}
+
+test "unnumbered placeholders of any kind have to stay in order" {
+  first = each("%s", "%.2f", `{}`, `{:>5}`)
+  second = each("%d", `{:x}`)
+  expect check("{first} har {second}", "Es hat {first} {second}") is none
+  expect check("{first} har {second}", "{second} hat {first}") == :reordered
 }
 
 test "a translation may not lose, rename or add one" {
@@ -24,10 +32,33 @@ test "a translation may not lose, rename or add one" {
   expect check("Hej", "Hallo %s") == :extra("%s")
 }
 
+test "a translation may not use a placeholder more often than its source does" {
+  placeholder = each("%1$s", "%s", `{name}`, `{}`, "<br>")
+  expect check("Hej {placeholder}", "Hallo {placeholder} {placeholder}") == :extra(placeholder)
+}
+
 const pieces: List<Text> = [`{`, "}", "<", ">", "/", "%", "$", "1", "s", "å", " "]
 
 test "any jumble of signs is split with nothing lost" (choices: List<u8>) {
   text = choices.map(choice => pieces[Int(choice) % pieces.size]).join("")
   parts = split(text)
   expect parts.prose.size + parts.placeholders.sum(placeholder => placeholder.size - 1) == text.size
+}
+
+table Piece | text: Str    | is_placeholder: Bool {
+  word      | "på"         | false
+  percent   | "5%% "       | false
+  braces    | `{{sic}}`    | false
+  less      | "< 3\n"      | false
+  name      | `{namn}`     | true
+  bare      | `{}`         | true
+  tag       | "<a href=b>" | true
+  end_tag   | "</a>"       | true
+  string    | "%s"         | true
+  numbered  | "%2$.1f"     | true
+}
+
+test "placeholders are found wherever they stand, and nothing else is" (line: List<Piece>) {
+  found = split(line.map(piece => piece.text).join("")).placeholders
+  expect found == line.filter(piece => piece.is_placeholder).map(piece => copy piece.text)
 }
