@@ -2,6 +2,7 @@
 //
 // A translation belongs to the wording that was sent, and never to a line's id. So when a line
 // changes there's nothing to invalidate: its new wording just isn't in the ledger yet.
+import system
 import ./lines { Line, Wording }
 import ./placeholders
 import ./pricing { Work }
@@ -21,7 +22,11 @@ pub type Ledger { pub readonly items: List<Item> = [], positions: Map<Job, Size>
     every b in 0..a { @items[a].job != @items[b].job }
   }
 
-  // Nothing that was ordered is forgotten, reworded or moved to another order or band.
+  // No translation has lost, gained or reordered a placeholder, however it got here.
+  claim every item in @items { keeps_placeholders(item) }
+
+  // Nothing that was ordered is forgotten, reworded or moved to another order or band, and what has
+  // come back stays back.
   claim every method { remembers(old @items, @items) }
 
   // The index is never stale.
@@ -31,6 +36,14 @@ pub type Ledger { pub readonly items: List<Item> = [], positions: Map<Job, Size>
 spec fn remembers(before: [Item], after: [Item]) -> Bool {
   before.size <= after.size and every at in 0..before.size {
     after[at] == Item { ..before[at], progress: after[at].progress }
+      and (before[at].progress is not :returned(_) or after[at].progress is :returned(_))
+  }
+}
+
+spec fn keeps_placeholders(item: Item) -> Bool {
+  match item.progress {
+    :returned(translation) => placeholders.check(item.job.wording.text, translation) is none
+    :away | :canceled => true
   }
 }
 
@@ -42,13 +55,27 @@ pub AlreadyOrdered is Shown {
   fn text(self) -> LogLine { "{@job.wording.text} is ordered twice for {@job.language}" }
 }
 
-// Returns the new item's position.
+pub data BadTranslation { number: Int, mismatch: placeholders.Mismatch }
+
+pub BadTranslation is Shown {
+  fn text(self) -> LogLine {
+    "item {@number}: {system.unquoted_line(@mismatch.message())}"
+  }
+}
+
+// Returns the new item's position. An item that's read from a file may already have a translation.
 pub fn Ledger.add(edit self, item: Item) -> Size {
-  claim fails == (old @items).any(earlier => earlier.job == item.job)
+  claim succeeds
+    == (keeps_placeholders(item) and not (old @items).any(earlier => earlier.job == item.job))
   claim if succeeds { @items == old @items + [item] and result == old @items.size }
 
   if @positions.has(item.job) { fail AlreadyOrdered { job: item.job } }
   position = @items.size
+  if item.progress is :returned(translation)
+      and placeholders.check(item.job.wording.text, translation) is some(mismatch) {
+    fail BadTranslation { number: item_number(position), mismatch }
+  }
+
   @positions[item.job] = position
   @items.push(item)
   position
@@ -75,7 +102,12 @@ pub fn Ledger.translation(self, line: Line, language: Str) -> Text? {
     }
   }
 
-  // A translation of the current wording always does.
+  // It has the placeholders of the line that it stands in for.
+  claim if result is some(translation) {
+    placeholders.check(line.wording.text, translation) is none
+  }
+
+  // A translation of the current wording always finishes it.
   claim every item in @items {
     if item.job.wording == line.wording
         and item.job.language == language

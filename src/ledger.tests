@@ -54,3 +54,14 @@ test "an item is canceled once, until it's reinstated" {
   ledger.reinstate(0)
   expect ledger.cancel_unneeded([]) == [0]
 }
+
+test "an item that already has a translation is checked as a returned one is" {
+  line = line_of("Hej %s")
+  var ledger = Ledger()
+  expect ledger.add(Item { ..item_for(line), progress: :returned("Hallo") }) fails BadTranslation {
+    number: 1,
+    mismatch: :missing("%s"),
+  }
+
+  expect ledger.add(Item { ..item_for(line), progress: :returned("Hallo %s") }) == 0
+}

@@ -134,6 +134,28 @@ test "a ledger that's lost, damaged or out of date doesn't lead to a second orde
   })
 }
 
+test "a ledger that was edited to break a rule stops every command, and is left as it is" {
+  command = each("export de", "status", "order", "receive back.csv")
+  in_studio(() => {
+    _ = output_of("order")
+    _ = output_of("receive back.csv")
+    sound = contents_of("ledger.json")
+
+    damaged = sound.replace(`daheim, {name}`, "daheim")
+    write_file("ledger.json", damaged)
+    expect run_command(command) == refusal(`ledger.json: item 2: the translation is missing {name}`)
+    expect contents_of("ledger.json") == damaged
+
+    gate = `"Ingen får gå in i staden efter mörkrets inbrott.","context":"Vakt"`
+    doubled = sound.replace(`"Välkommen hem, {name}!","context":"Mor"`, gate)
+    write_file("ledger.json", doubled)
+    expect run_command(command) == refusal(
+      `ledger.json: "Ingen får gå in i staden efter mörkrets inbrott." is ordered twice for de`
+    )
+    expect contents_of("ledger.json") == doubled
+  })
+}
+
 test "a missing placeholder is reported, and the row can be sent again" {
   in_studio(() => {
     _ = output_of("order")

@@ -16,7 +16,7 @@ pub fn split(text: Str) -> Parts {
       at += size
       copied = at
     } else {
-      at += 1
+      at += 1 + (rest[1..].find_in(openers) else break)
     }
   }
 
@@ -24,6 +24,7 @@ pub fn split(text: Str) -> Parts {
   parts
 }
 
+const openers = ascii_set("\{<%")
 const name_enders = ascii_set("\{} \t\n")
 const tag_enders = ascii_set("<>\n")
 const format_options = ascii_set("0123456789$.")
