@@ -3,7 +3,7 @@ import ./config { Vendor }
 import ./ledger { Item, Job, Ledger }
 import ./lines { Line, Wording }
 import ./memory { Match, Memory, Pair }
-import ./pricing { Charge, Estimate, Work }
+import ./pricing { Band, Charge, Estimate, Work, words_in }
 import ./words
 
 // `reuse` is the earlier translation that earns the line its discount.
@@ -49,6 +49,12 @@ fn memory_for(ordered: Ledger, language: Str) -> Memory {
 }
 
 fn quote_lines(ordered: Ledger, wanted: [Line], language: Str) -> List<Quote> {
+  claim result.size == wanted.size
+  claim every at in 0..result.size {
+    result[at].job == Job { language, wording: wanted[at].wording }
+      and result[at].work.words == words.of(wanted[at].wording.text).size
+  }
+
   if wanted.is_empty() { return [] }
 
   earlier = memory_for(ordered, language)
@@ -78,28 +84,79 @@ fn quote_lines(ordered: Ledger, wanted: [Line], language: Str) -> List<Quote> {
 // One batch has all of a vendor's languages, since together they reach the minimum sooner.
 fn gather(ordered: Ledger, ready: [Line], vendor: Vendor) -> Batch {
   claim if succeeds {
-    is_priced_fairly(result) and result.vendor.minimum == vendor.minimum
+    is_priced_fairly(result) and identical(result.vendor, vendor)
   }
 
   var quotes = List<Quote>(), charges = List<Charge>()
   for language, rate in vendor.rates {
+    invariant has_same_words(charges, quotes) and is_at_own_rates(charges, vendor)
+    invariant every charge in charges { not _rest.has(charge.language) }
+
     quoted = quote_lines(ordered, unordered(ordered, ready, language), language)
     work = quoted.map(quote => quote.work)
-    charges.append(pricing.charges(language, work, rate, vendor.discounts))
+    rows = pricing.charges(language, work, rate, vendor.discounts)
+    proof same_words_in_one_language(rows, quoted, language)
+    proof same_words_join(charges, quotes, rows, quoted)
+    charges.append(rows)
     quotes.append(quoted)
   }
 
   Batch { vendor, quotes, estimate: pricing.estimate(charges, vendor.minimum) }
 }
 
-// The estimate's bands have as many words as are sent, and its total is their price, or else the
-// vendor's minimum.
-spec fn is_priced_fairly(batch: Batch) -> Bool {
+// The estimate charges for just the words that are sent, on the vendor's terms.
+pub spec fn is_priced_fairly(batch: Batch) -> Bool {
   cost = batch.estimate.charges.sum(charge => charge.amount)
-  batch.estimate.charges.sum(charge => charge.work.words)
-      == batch.quotes.sum(quote => quote.work.words)
+  has_same_words(batch.estimate.charges, batch.quotes)
+    and is_at_own_rates(batch.estimate.charges, batch.vendor)
     and batch.estimate.total == max(cost, batch.vendor.minimum)
     and batch.estimate.total == cost + batch.estimate.top_up
+}
+
+// Each line counts all of its words, and each language and band has as many in both.
+spec fn has_same_words(charges: [Charge], quotes: [Quote]) -> Bool {
+  (every quote in quotes { quote.work.words == words.of(quote.job.wording.text).size })
+    and charges.sum(charge => charge.work.words) == quotes.sum(quote => quote.work.words)
+    and every language: Text, band: Band {
+      charged_words(charges, language, band) == quoted_words(quotes, language, band)
+    }
+}
+
+spec fn charged_words(charges: [Charge], language: Str, band: Band) -> Int {
+  charges.sum(charge => if charge.language == language { words_in(band, charge.work) } else { 0 })
+}
+
+spec fn quoted_words(quotes: [Quote], language: Str, band: Band) -> Int {
+  quotes.sum(quote => if quote.job.language == language { words_in(band, quote.work) } else { 0 })
+}
+
+// A language and band has one row, so it's rounded once, and that row has the language's own rate.
+spec fn is_at_own_rates(charges: [Charge], vendor: Vendor) -> Bool {
+  every a in 0..charges.size {
+    vendor.rates.get(charges[a].language) is some(rate)
+      and pricing.follows_terms(charges[a], rate, vendor.discounts)
+      and every b in 0..a {
+        charges[a].language != charges[b].language or charges[a].work.band != charges[b].work.band
+      }
+  }
+}
+
+proof fn same_words_in_one_language(charges: [Charge], quotes: [Quote], language: Str) {
+  require every charge in charges { charge.language == language }
+  require every quote in quotes { quote.job.language == language }
+  require every band: Band {
+    charges.sum(charge => words_in(band, charge.work))
+      == quotes.map(quote => quote.work).sum(work => words_in(band, work))
+  }
+
+  claim every code: Text, band: Band {
+    charged_words(charges, code, band) == quoted_words(quotes, code, band)
+  }
+}
+
+proof fn same_words_join(charges: [Charge], quotes: [Quote], rows: [Charge], quoted: [Quote]) {
+  require has_same_words(charges, quotes), has_same_words(rows, quoted)
+  claim has_same_words(charges + rows, quotes + quoted)
 }
 
 pub type Decision = no_work | too_small(Batch) | placed(Order)
@@ -110,7 +167,9 @@ pub fn order_from(
   vendor: Vendor,
   may_top_up: Bool,
 ) -> Decision {
-  claim if succeeds and result is :placed(order) { is_priced_fairly(order.batch) }
+  claim if succeeds and result is :placed(order) {
+    is_priced_fairly(order.batch) and identical(order.batch.vendor, vendor)
+  }
 
   // An order has only work that was never ordered before, and the ledger remembers all of it.
   claim if succeeds and result is :placed(order) {
@@ -131,6 +190,8 @@ pub fn order_from(
   // A batch waits only if it's below the minimum, and then none of it counts as ordered.
   claim if succeeds and result is :too_small(batch) {
     not may_top_up
+      and is_priced_fairly(batch)
+      and identical(batch.vendor, vendor)
       and batch.estimate.charges.sum(charge => charge.amount) < vendor.minimum
       and ordered.items == old ordered.items
   }

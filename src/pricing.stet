@@ -48,9 +48,7 @@ pub fn tally(work: [Work]) -> List<Work> {
   // Every band is listed once, with its own words and no others.
   claim result.size == Band.all.size
   claim every at in 0..result.size { result[at].band == Band.all[at] }
-  claim every total in result {
-    total.words == work.sum(line => if line.band == total.band { line.words } else { 0 })
-  }
+  claim every total in result { total.words == work.sum(line => words_in(total.band, line)) }
 
   // No word is left out, or counted twice.
   claim result.sum(total => total.words) == work.sum(line => line.words)
@@ -89,16 +87,41 @@ pub fn charges(language: Str, work: [Work], rate: Rate, discounts: Discounts) ->
     result.sum(charge => charge.work.words) == work.sum(line => line.words)
   }
 
+  // Each band is charged for its own words, in one row.
+  claim if succeeds {
+    every band: Band {
+      result.sum(charge => words_in(band, charge.work)) == work.sum(line => words_in(band, line))
+    }
+  }
+
+  claim if succeeds {
+    every a in 0..result.size {
+      every b in 0..a { result[a].work.band != result[b].work.band }
+    }
+  }
+
   claim if succeeds {
     every charge in result {
-      charge.discount == discounts.in_band(charge.work.band)
-        and charge.amount.units
-          == (rate.units * charge.work.words * (100 - charge.discount) + 5000) / 10_000
+      charge.language == language and follows_terms(charge, rate, discounts)
     }
   }
 
   var rows = List<Charge>()
-  for total in tally(work) {
+  totals = tally(work)
+  prove every band: Band {
+    totals.sum(each => words_in(band, each)) == totals[Int(band)].words
+  }
+
+  for at, total in totals {
+    invariant every row in rows { Int(row.work.band) < at }
+    invariant every a in 0..rows.size {
+      every b in 0..a { rows[a].work.band != rows[b].work.band }
+    }
+
+    invariant every band: Band {
+      rows.sum(row => words_in(band, row.work)) == totals[..at].sum(done => words_in(band, done))
+    }
+
     if total.words == 0 { continue }
     discount = discounts.in_band(total.band)
     amount = price(total.words, rate, discount)
@@ -106,6 +129,25 @@ pub fn charges(language: Str, work: [Work], rate: Rate, discounts: Discounts) ->
   }
 
   rows
+}
+
+pub spec fn words_in(band: Band, work: Work) -> Int {
+  if work.band == band { work.words } else { 0 }
+}
+
+// The row shows this rate and its band's discount, and its amount is worked out from them.
+pub spec fn follows_terms(charge: Charge, rate: Rate, discounts: Discounts) -> Bool {
+  discount = match charge.work.band {
+    :new => 0
+    :similar => discounts.similar
+    :close => discounts.close
+    :exact => discounts.exact
+    :repeat => discounts.repeat
+  }
+
+  charge.rate == rate
+    and charge.discount == discount
+    and charge.amount.units == (rate.units * charge.work.words * (100 - discount) + 5000) / 10_000
 }
 
 // `top_up` is what the vendor adds to a small order to bring it up to their minimum.
