@@ -106,6 +106,11 @@ fn mismatch(source: [Text], translated: [Text]) -> Mismatch? {
     }
   }
 
+  prove every placeholder in source { translated.has(placeholder) }
+  prove every placeholder in source {
+    uses_of(translated, placeholder) == uses_of(source, placeholder)
+  }
+
   if source.filter(is_positional) != translated.filter(is_positional) { return :reordered }
   none
 }

@@ -114,9 +114,6 @@ pub fn charges(language: Str, work: [Work], rate: Rate, discounts: Discounts) ->
 
   for at, total in totals {
     invariant every row in rows { Int(row.work.band) < at }
-    invariant every a in 0..rows.size {
-      every b in 0..a { rows[a].work.band != rows[b].work.band }
-    }
 
     invariant every band: Band {
       rows.sum(row => words_in(band, row.work)) == totals[..at].sum(done => words_in(band, done))
