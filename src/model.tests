@@ -1,99 +1,276 @@
-// Plays writers and a vendor against the program, and compares it with a plain model of the spec.
-// The vendor knows only what's in the files that it's sent.
+// Plays writers and vendors against the program, and compares it with a plain model of the spec.
+// A vendor knows only what's in the files that it's sent.
 import csv
 import time { Date }
 import ./config
 import ./documents { Document }
 import ./lines { Line, Wording }
 import ./returns
-import ./status
+import ./status { Status }
 import ./studio { Policy, Studio }
 
-table Draft    | text: Str                | context: Str | words: Int {
-  open         | "Öppna den stora porten" | "Vakt"       | 4
-  open_royally | "Öppna den stora porten" | "Kung"       | 4
-  shut         | "Stäng den stora porten" | "Vakt"       | 4
-  yes          | "Ja"                     | ""           | 1
+// Drafts with the same `gist` have the same words.
+table Draft    | text: Str                        | context: Str | words: Int | gist: Str | placeholder: Str {
+  open         | "Öppna den stora porten"         | "Vakt"       | 4          | "open"    | ""
+  open_royally | "Öppna den stora porten"         | "Kung"       | 4          | "open"    | ""
+  open_by_name | `Öppna den stora porten {namn}!` | "Vakt"       | 4          | "open"    | `{namn}`
+  shut         | "Stäng den stora porten"         | "Vakt"       | 4          | "shut"    | ""
+  yes          | "Ja %s"                          | ""           | 1          | "yes"     | "%s"
+  pause        | "..."                            | ""           | 0          | ""        | ""
+}
+
+fn likeness(a: Draft, b: Draft) -> Int {
+  if a.text == b.text { return 100 }
+  if a.gist == b.gist { return 99 }
+  if a.words == 4 and b.words == 4 { 75 } else { 0 }
 }
 
 type Id = a | b | c
-type Language = de | fr
+
+// A rate is in hundredths of a cent, and a minimum is in cents.
+table Language | rate: Int {
+  de           | 12_500
+  fr           | 20_000
+  ja           | 3_333
+}
+
+table Vendor | minimum: Int | similar: Int | close: Int | exact: Int | repeat: Int {
+  nordord    | 1300         | 30           | 50         | 100        | 70
+  kotoba     | 100          | 5            | 15         | 25         | 35
+}
+
+fn Vendor.discount(self, band: Str) -> Int {
+  match band {
+    "similar" => @similar
+    "close" => @close
+    "exact" => @exact
+    "repeat" => @repeat
+    else => 0
+  }
+}
+
+// Who has which languages. The settings can change from one lineup to another at any time.
+type Lineup = usual | french_moved | german_dropped
+
+fn Lineup.vendors(self) -> List<(Vendor, List<Language>)> {
+  match self {
+    :usual => [(:nordord, [:de, :fr]), (:kotoba, [:ja])]
+    :french_moved => [(:kotoba, [:ja, :fr]), (:nordord, [:de])]
+    :german_dropped => [(:nordord, []), (:kotoba, [:fr, :ja])]
+  }
+}
+
+fn Lineup.languages(self) -> List<Language> { @vendors().flat_map(entry => copy entry.1) }
+
+fn Lineup.settings(self) -> Text {
+  vendors = @vendors().map(((vendor, languages)) => {
+    rates = languages.map(language => "\"{language.name}\": {rate_text(language)}").join(", ")
+    """
+      \{"name": "{vendor.name}", "currency": "SEK", "minimum": {money(vendor.minimum)},
+       "rates": \{{rates}},
+       "discounts": \{"similar": {vendor.similar}, "close": {vendor.close},
+                     "exact": {vendor.exact}, "repeat": {vendor.repeat}}}
+      """
+  })
+
+  `{"hold": {"changes": 2, "days": 4}, "vendors": [` + vendors.join(", ") + "]}"
+}
+
+fn money(cents: Int) -> Text { "{cents / 100}.{(cents % 100).zero_pad(2)}" }
+
+fn rate_text(language: Language) -> Text {
+  "{language.rate / 10_000}.{(language.rate % 10_000).zero_pad(4)}"
+}
 
 // Each step has several parts, so that short runs get far.
-data Step { id: Id, draft: Draft?, days_later: Days, policy: Policy?, returned: u8? }
+data Step {
+  edits: Edits,
+  lineup: Lineup?,
+  days_later: Days,
+  policy: Policy?,
+  returned: List<(u8, Care)>,
+}
+
+type Edits = List<(Id, Draft?)> where it.size <= 3
 type Days = Int where 0 <= it <= 3
 
-// A word costs 1 in every band, so the minimum is 8 words.
-const settings = `{"vendors": [{"name": "v", "currency": "SEK", "minimum": 8,`
-  + `"rates": {"de": 1, "fr": 1}}], "hold": {"changes": 2, "days": 4}}`
+// What a translator does with a line's placeholder.
+type Care = keeps | drops | doubles
 
-data Sent { language: Language, draft: Draft, is_canceled: Bool = false, is_back: Bool = false }
+data Sent {
+  vendor: Vendor,
+  order: Int,
+  language: Language,
+  draft: Draft,
+  band: Text,
+  reuse: Text,
+  is_canceled: Bool = false,
+  translation: Text? = none,
+}
 
 data Model {
   day: Int = 0,
+  lineup: Lineup = :usual,
   game: Map<Id, Draft> = Map(),
   last_seen: Map<Id, Draft> = Map(),
   changes: List<(Id, Int)> = [],
+  orders: Int = 0,
   sent: List<Sent> = [],
 }
 
-fn Sent.translation(self) -> Text { "{@draft.name} in {@language.name}" }
-
-fn Model.lines(self) -> List<Line> {
-  @game.map((id, draft) => Line { id: id.name, wording: Wording(draft.text, draft.context) })
+fn Model.begin(edit self, step: Step) {
+  @day += step.days_later
+  @lineup = step.lineup else @lineup
+  for (id, change) in step.edits {
+    if change is some(draft) { @game[id] = draft } else { _ = @game.swap_remove(id) }
+  }
 }
 
-// Notes what has changed, and returns the drafts that aren't held back.
+fn Model.is_restless(self, id: Id) -> Bool {
+  @changes.count(((changed, day)) => changed == id and @day - day < 4) >= 2
+}
+
+fn Model.find(self, language: Language, draft: Draft) -> Int? {
+  @sent.find_where(item => item.language == language and item.draft == draft)
+}
+
+// Notes what has changed, and returns the drafts that have words and aren't held back.
 fn Model.settled_drafts(edit self, policy: Policy) -> List<Draft> {
   var settled = List<Draft>()
   for id, draft in @game {
     if (@last_seen.get(id) else draft) != draft { @changes.push((id, @day)) }
     @last_seen[id] = draft
-    recent = @changes.count(((changed, day)) => changed == id and @day - day < 4)
-    if recent < 2 or not policy.holds_back { _ = settled.push_unique(draft) }
+    is_held = policy.holds_back and @is_restless(id)
+    if draft.words > 0 and not is_held { _ = settled.push_unique(draft) }
   }
 
   settled
 }
 
-// Returns what the vendor should be told.
+// Returns what the vendors should be told.
 fn Model.order(edit self, policy: Policy) -> List<Text> {
   settled = @settled_drafts(policy)
   var told = List<Text>()
   for at, edit item in @sent {
-    if item.is_back { continue }
+    if item.translation is not none { continue }
+    is_wanted = settled.has(item.draft) and @lineup.languages().has(item.language)
     if not item.is_canceled and not @game.values().has(item.draft) {
       item.is_canceled = true
-      told.push("cancel {at + 1} {item.language.name} {item.draft.text}/{item.draft.context}")
-    } else if item.is_canceled and settled.has(item.draft) {
+      told.push(item.row("cancel", at))
+    } else if item.is_canceled and is_wanted {
       item.is_canceled = false
-      told.push("reinstate {at + 1} {item.language.name} {item.draft.text}/{item.draft.context}")
+      told.push(item.row("reinstate", at))
     }
   }
 
-  var batch = Language.all.flat_map(language => settled.map(draft => Sent { language, draft }))
-  batch.retain(
-    new => not @sent.any(item => item.language == new.language and item.draft == new.draft)
-  )
-  if batch.sum(item => item.draft.words) >= 8 or policy.may_top_up {
+  for (vendor, languages) in @lineup.vendors() {
+    batch = languages.flat_map(language => @unordered(vendor, language, settled))
+    (estimate, cost) = priced(vendor, batch)
+    if batch.is_empty() or (cost < vendor.minimum and not policy.may_top_up) { continue }
+
+    @orders += 1
+    told.append(estimate.map(row => "{vendor.name}: estimate {@orders} {row}"))
     for item in batch {
+      told.push(item.row("order", @sent.size) + " " + item.reuse)
       @sent.push(item)
-      told.push("order {@sent.size} {item.language.name} {item.draft.text}/{item.draft.context}")
     }
   }
 
   told
 }
 
-// Returns what the files tell the vendor, and checks the estimate's bands against the sheets'.
+fn Sent.row(self, action: Str, at: Int) -> Text {
+  "{@vendor.name}: {action} {@order} item {at + 1} {@language.name} "
+    + "{@draft.text}/{@draft.context} {@draft.words} {@band}"
+}
+
+fn Model.unordered(self, vendor: Vendor, language: Language, settled: [Draft]) -> List<Sent> {
+  var sheet = List<Sent>()
+  for draft in settled {
+    if @find(language, draft) is not none { continue }
+
+    var best = 0, reuse = ""
+    for item in @sent {
+      alike = likeness(draft, item.draft)
+      if item.language == language and item.translation is some(text) and alike >= max(best, 75) {
+        best = alike
+        reuse = text
+      }
+    }
+
+    band = match best {
+      100 => "exact"
+      _ if sheet.any(item => item.draft.text == draft.text) => "repeat"
+      99 => "close"
+      75 => "similar"
+      else => "new"
+    }
+
+    if band == "repeat" { reuse = "" }
+    sheet.push(Sent { vendor, order: @orders + 1, language, draft, band, reuse })
+  }
+
+  sheet
+}
+
+// Returns the estimate's rows, and the cost in cents before any top-up.
+fn priced(vendor: Vendor, batch: [Sent]) -> (List<Text>, Int) {
+  var rows = List<Text>(), cost = 0
+  for (language, band), items in batch.group_by(item => (item.language, copy item.band)) {
+    words = items.sum(item => item.draft.words)
+    discount = vendor.discount(band)
+    cents = (words * language.rate * (100 - discount) + 5000) / 10_000
+    rows.push("{language.name} {band} {words} {rate_text(language)} {discount}% {money(cents)}")
+    cost += cents
+  }
+
+  if cost < vendor.minimum { rows.push("top-up {money(vendor.minimum - cost)}") }
+  rows.push("total {batch.sum(item => item.draft.words)} {money(max(cost, vendor.minimum))}")
+  (rows, cost)
+}
+
+// Returns the sheet that comes back. A translation has the day in it, so that corrections show.
+fn Model.translate(edit self, choices: [(u8, Care)]) -> Text {
+  var sheet = "item,text,context,translation\n"
+  if @sent.is_empty() { return sheet }
+
+  for (choice, care) in choices {
+    at = Int(choice) % @sent.size
+    edit item = @sent[at]
+    placeholders = item.draft.placeholder.repeat(match care {
+      :keeps => 1
+      :drops => 0
+      :doubles => 2
+    })
+
+    translation = "{item.draft.name} in {item.language.name} {placeholders} on day {@day}"
+    if placeholders == item.draft.placeholder { item.translation = translation }
+    sheet += "{at + 1},{item.draft.text},{item.draft.context},{translation}\n"
+  }
+
+  sheet
+}
+
+fn Model.status(self, id: Id, language: Language) -> Status {
+  draft = @game[id]
+  if draft.words == 0 { return :finished(draft.text) }
+  if @find(language, draft) is some(at) {
+    if @sent[at].translation is some(text) { return :finished(text) }
+    if not @sent[at].is_canceled { return :away(@sent[at].order, at + 1) }
+  }
+
+  if @is_restless(id) { :held } else { :waiting }
+}
+
+// Returns what the files tell the vendors that they're addressed to.
 fn read_post(files: [Document]) -> List<Text> {
-  var told = List<Text>(), in_sheets = Map<Text, Int>(), in_estimate = Map<Text, Int>()
+  var told = List<Text>()
   for file in files {
-    if file.name.ends_with("estimate.txt") {
-      for line in file.contents.lines() {
-        if line.words().list() is [language, band, words, "1.0000", ..] {
-          in_estimate.get_or_insert("{language} {band}", 0) += number_in(words)
-        }
+    [_, serial, kind] = file.name.split('-').list() else panic("a name has three parts")
+    number = serial.to_int() else panic("it should be a number")
+    if kind == "estimate.txt" {
+      for line in file.contents.lines()[3..] {
+        told.push("{file.vendor}: estimate {number} {line.words().list().join(" ")}")
       }
 
       continue
@@ -102,59 +279,44 @@ fn read_post(files: [Document]) -> List<Text> {
     var sheet = csv.named_reader(file.contents, ',')
     while sheet.next() {
       action = sheet.get("action") else "order"
-      language = sheet.get("language") else file.name.trim_suffix(".csv").last_bytes(2)
-      wording = "{cell(sheet, "text")}/{cell(sheet, "context")}"
-      told.push("{action} {cell(sheet, "item")} {language} {wording}")
-      if action == "order" {
-        in_sheets.get_or_insert("{language} {cell(sheet, "band")}", 0) += number_in(
-          cell(sheet, "words")
-        )
-      }
+      order = sheet.get("order") else "{number}"
+      language = sheet.get("language") else kind.trim_suffix(".csv")
+      var row = "{file.vendor}: {action} {order} item {cell(sheet, "item")} {language} "
+      row += "{cell(sheet, "text")}/{cell(sheet, "context")} "
+      row += "{cell(sheet, "words")} {cell(sheet, "band")}"
+      if action == "order" { row += " {cell(sheet, "earlier_translation")}" }
+      told.push(row)
     }
   }
 
-  expect in_sheets == in_estimate
   told
 }
 
-fn cell(sheet: csv.Reader, name: Str) -> Text { sheet.get(name) else panic("a column is missing") }
-fn number_in(text: Str) -> Int { text.to_int() else panic("it should be a number") }
+fn cell(sheet: csv.Reader, name: Str) -> Text {
+  csv.unescape_formula(sheet.get(name) else panic("a column is missing"))
+}
 
-test "the vendor is told, and the game gets, just what the model says" (steps: List<Step>) {
-  terms = config.parse(settings)
+test "the vendors are told, and the game gets, just what the model says" (steps: List<Step>) {
   var model = Model {}, state = Studio {}
   for step in steps {
-    model.day += step.days_later
+    model.begin(step)
+    terms = config.parse(model.lineup.settings())
     today = Date.of(2027, 1, 1)?.plus_days(model.day) else panic("that's a date")
-    if step.draft is some(draft) {
-      model.game[step.id] = draft
-    } else {
-      _ = model.game.swap_remove(step.id)
-    }
+    current = model.game.map((id, draft) => Line {
+      id: id.name,
+      wording: Wording(draft.text, draft.context),
+    })
 
     if step.policy is some(policy) {
-      _ = state.run_round(model.lines(), terms, policy, today)
+      _ = state.run_round(current, terms, policy, today)
       expect read_post(replace(edit state.unwritten, [])).sorted() == model.order(policy).sorted()
     }
 
-    if step.returned is some(choice) and not model.sent.is_empty() {
-      at = Int(choice) % model.sent.size
-      model.sent[at].is_back = true
-      item = model.sent[at]
-      row = "{at + 1},{item.draft.text},{item.draft.context},{item.translation()}"
-      _ = returns.receive(edit state.ledger, "item,text,context,translation\n{row}", Set())
-    }
-
+    _ = returns.receive(edit state.ledger, model.translate(step.returned), Set())
     for language in Language.all {
-      statuses = status.of_all(state, model.lines(), language.name, terms.hold, today)
-      for at, draft in model.game.values() {
-        item = model.sent.first_where(sent => sent.language == language and sent.draft == draft)
-        expect match statuses[at].status {
-          :finished(text) => item is some(sent) and sent.is_back and sent.translation() == text
-          :away(_, _) => item is some(sent) and not sent.is_back and not sent.is_canceled
-          :held | :waiting => item.map(sent => sent.is_canceled and not sent.is_back) else true
-        }
-      }
+      expect status.of_all(state, current, language.name, terms.hold, today)
+          .map(line => copy line.status)
+        == model.game.keys().map(id => model.status(id, language))
     }
   }
 }
