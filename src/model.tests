@@ -262,6 +262,12 @@ fn Model.status(self, id: Id, language: Language) -> Status {
   if @is_restless(id) { :held } else { :waiting }
 }
 
+// Counts the lines that are kept from a vendor just because they're changing.
+fn Model.held_lines(self, policy: Policy) -> Int {
+  if not policy.holds_back { return 0 }
+  @game.keys().count(id => @lineup.languages().any(language => @status(id, language) is :held))
+}
+
 // Returns what the files tell the vendors that they're addressed to.
 fn read_post(files: [Document]) -> List<Text> {
   var told = List<Text>()
@@ -308,8 +314,9 @@ test "the vendors are told, and the game gets, just what the model says" (steps:
     })
 
     if step.policy is some(policy) {
-      _ = state.run_round(current, terms, policy, today)
+      round = state.run_round(current, terms, policy, today)
       expect read_post(replace(edit state.unwritten, [])).sorted() == model.order(policy).sorted()
+      expect round.held_lines == model.held_lines(policy)
     }
 
     _ = returns.receive(edit state.ledger, model.translate(step.returned), Set())

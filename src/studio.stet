@@ -33,11 +33,11 @@ pub fn Studio.run_round(
   today: Date,
 ) -> Round {
   @history.observe(current, today)
-  var round = Round {}, ready = List<Line>()
+  var round = Round {}, ready = List<Line>(), held = List<Line>()
   for line in current {
     if not has_words(line) { continue }
     if policy.holds_back and @history.is_changing_often(line.id, settings.hold, today) {
-      if settings.languages().any(language => @is_unsent(line, language)) { round.held_lines += 1 }
+      held.push(line)
     } else {
       ready.push(line)
     }
@@ -59,6 +59,9 @@ pub fn Studio.run_round(
     }
   }
 
+  // This comes last, since a held line's wording may just have been sent for another line.
+  languages = settings.languages()
+  round.held_lines = held.count(line => languages.any(language => @is_unsent(line, language)))
   round
 }
 
