@@ -1,5 +1,7 @@
 // These tests run the real main on a simulated machine.
 import server/scenarios { CommandResult, read_file, remove_file, run_command, write_file }
+import ./documents { Document }
+import ./model { Model, Step }
 
 with scenarios
 
@@ -297,5 +299,76 @@ test "an order that couldn't be written is written later, and not placed again" 
       "Wrote outbox/nordord/order-0001-de.csv",
       "Wrote outbox/nordord/order-0001-estimate.txt",
     ]
+  })
+}
+
+// Runs `order`, after a dry run that has to say the same, and takes its files out of the outbox.
+fn collect_post(policy: Policy) -> List<Document> {
+  var command = "order"
+  if policy.may_top_up { command += " --top-up" }
+  if not policy.holds_back { command += " --no-hold" }
+  before = contents_of("ledger.json")
+  promised = output_of("{command} --dry-run")
+  expect contents_of("ledger.json") == before
+
+  report = output_of(command)
+  expect report.filter(line => not line.starts_with("Wrote ")) == promised[..promised.size - 1]
+
+  var post = List<Document>()
+  for line in report {
+    path = line.strip_prefix("Wrote ") else continue
+    [_, vendor, name] = path.split('/').list() else panic("it should be in a vendor's folder")
+    post.push(Document { vendor, name, contents: contents_of(path) })
+    remove_file(path)
+  }
+
+  post
+}
+
+// Returns the lines that a command prints below its header, with single spaces between columns.
+fn rows_of(arguments: Str) -> List<Text> {
+  output_of(arguments)[1..].map(line => line.words().list().join(" "))
+}
+
+fn expect_progress_as_in(plain: Model) {
+  var counts = List<Text>()
+  for language in plain.lineup.languages() {
+    var exported = List<Text>(), away = 0, held = 0, waiting = 0
+    for id, _ in plain.game {
+      match plain.status(id, language) {
+        :finished(text) => exported.push("{id.name},{text}")
+        :away(_, _) => away += 1
+        :held => held += 1
+        :waiting => waiting += 1
+      }
+    }
+
+    expect output_of("export {language.name}")[1..] == exported
+    counts.push("{language.name} {exported.size} {away} {held} {waiting}")
+  }
+
+  expect rows_of("status") == counts
+}
+
+type Steps = List<Step> where it.size <= 12
+
+test "a whole history of commands does just what the model says" (steps: Steps) {
+  in_studio(() => {
+    var plain = Model {}
+    for step in steps {
+      plain.begin(step)
+      scenarios.move_clock(scenarios.day * step.days_later)
+      write_file("settings.json", plain.lineup.settings())
+      rows = plain.game.map((id, draft) => "{id.name},{draft.text},{draft.context}\n")
+      write_file("lines.csv", "id,text,context\n" + rows.join(""))
+      if step.policy is some(policy) {
+        expect model.read_post(collect_post(policy)).sorted() == plain.order(policy).sorted()
+      }
+
+      (sheet, is_faulty) = plain.translate(step.returned)
+      write_file("back.csv", sheet)
+      expect run_command("receive back.csv").exit_code == if is_faulty { 1 } else { 0 }
+      expect_progress_as_in(plain)
+    }
   })
 }

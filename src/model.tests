@@ -1,5 +1,6 @@
 // Plays writers and vendors against the program, and compares it with a plain model of the spec.
-// A vendor knows only what's in the files that it's sent.
+// A vendor knows only what's in the files that it's sent. main.tests plays the same histories
+// through the command line.
 import csv
 import time { Date }
 import ./config
@@ -10,13 +11,13 @@ import ./status { Status }
 import ./studio { Policy, Studio }
 
 // Drafts with the same `gist` have the same words.
-table Draft    | text: Str                        | context: Str | words: Int | gist: Str | placeholder: Str {
-  open         | "Öppna den stora porten"         | "Vakt"       | 4          | "open"    | ""
-  open_royally | "Öppna den stora porten"         | "Kung"       | 4          | "open"    | ""
-  open_by_name | `Öppna den stora porten {namn}!` | "Vakt"       | 4          | "open"    | `{namn}`
-  shut         | "Stäng den stora porten"         | "Vakt"       | 4          | "shut"    | ""
-  yes          | "Ja %s"                          | ""           | 1          | "yes"     | "%s"
-  pause        | "..."                            | ""           | 0          | ""        | ""
+pub table Draft | text: Str                        | context: Str | words: Int | gist: Str | placeholder: Str {
+  open          | "Öppna den stora porten"         | "Vakt"       | 4          | "open"    | ""
+  open_royally  | "Öppna den stora porten"         | "Kung"       | 4          | "open"    | ""
+  open_by_name  | `Öppna den stora porten {namn}!` | "Vakt"       | 4          | "open"    | `{namn}`
+  shut          | "Stäng den stora porten"         | "Vakt"       | 4          | "shut"    | ""
+  yes           | "Ja %s"                          | ""           | 1          | "yes"     | "%s"
+  pause         | "..."                            | ""           | 0          | ""        | ""
 }
 
 fn likeness(a: Draft, b: Draft) -> Int {
@@ -25,18 +26,18 @@ fn likeness(a: Draft, b: Draft) -> Int {
   if a.words == 4 and b.words == 4 { 75 } else { 0 }
 }
 
-type Id = a | b | c
+pub type Id = a | b | c
 
 // A rate is in hundredths of a cent, and a minimum is in cents.
-table Language | rate: Int {
-  de           | 12_500
-  fr           | 20_000
-  ja           | 3_333
+pub table Language | rate: Int {
+  de               | 12_500
+  fr               | 20_000
+  ja               | 3_333
 }
 
-table Vendor | minimum: Int | similar: Int | close: Int | exact: Int | repeat: Int {
-  nordord    | 1300         | 30           | 50         | 100        | 70
-  kotoba     | 100          | 5            | 15         | 25         | 35
+pub table Vendor | minimum: Int | similar: Int | close: Int | exact: Int | repeat: Int {
+  nordord        | 1300         | 30           | 50         | 100        | 70
+  kotoba         | 100          | 5            | 15         | 25         | 35
 }
 
 fn Vendor.discount(self, band: Str) -> Int {
@@ -50,7 +51,7 @@ fn Vendor.discount(self, band: Str) -> Int {
 }
 
 // Who has which languages. The settings can change from one lineup to another at any time.
-type Lineup = usual | french_moved | german_dropped
+pub type Lineup = usual | french_moved | german_dropped
 
 fn Lineup.vendors(self) -> List<(Vendor, List<Language>)> {
   match self {
@@ -60,9 +61,9 @@ fn Lineup.vendors(self) -> List<(Vendor, List<Language>)> {
   }
 }
 
-fn Lineup.languages(self) -> List<Language> { @vendors().flat_map(entry => copy entry.1) }
+pub fn Lineup.languages(self) -> List<Language> { @vendors().flat_map(entry => copy entry.1) }
 
-fn Lineup.settings(self) -> Text {
+pub fn Lineup.settings(self) -> Text {
   vendors = @vendors().map(((vendor, languages)) => {
     rates = languages.map(language => "\"{language.name}\": {rate_text(language)}").join(", ")
     """
@@ -83,7 +84,7 @@ fn rate_text(language: Language) -> Text {
 }
 
 // Each step has several parts, so that short runs get far.
-data Step {
+pub data Step {
   edits: Edits,
   lineup: Lineup?,
   days_later: Days,
@@ -91,13 +92,13 @@ data Step {
   returned: List<(u8, Care)>,
 }
 
-type Edits = List<(Id, Draft?)> where it.size <= 3
-type Days = Int where 0 <= it <= 3
+pub type Edits = List<(Id, Draft?)> where it.size <= 3
+pub type Days = Int where 0 <= it <= 3
 
 // What a translator does with a line's placeholder.
-type Care = keeps | drops | doubles
+pub type Care = keeps | drops | doubles
 
-data Sent {
+pub data Sent {
   vendor: Vendor,
   order: Int,
   language: Language,
@@ -108,7 +109,7 @@ data Sent {
   translation: Text? = none,
 }
 
-data Model {
+pub data Model {
   day: Int = 0,
   lineup: Lineup = :usual,
   game: Map<Id, Draft> = Map(),
@@ -118,7 +119,7 @@ data Model {
   sent: List<Sent> = [],
 }
 
-fn Model.begin(edit self, step: Step) {
+pub fn Model.begin(edit self, step: Step) {
   @day += step.days_later
   @lineup = step.lineup else @lineup
   for (id, change) in step.edits {
@@ -148,7 +149,7 @@ fn Model.settled_drafts(edit self, policy: Policy) -> List<Draft> {
 }
 
 // Returns what the vendors should be told.
-fn Model.order(edit self, policy: Policy) -> List<Text> {
+pub fn Model.order(edit self, policy: Policy) -> List<Text> {
   settled = @settled_drafts(policy)
   var told = List<Text>()
   for at, edit item in @sent {
@@ -229,10 +230,11 @@ fn priced(vendor: Vendor, batch: [Sent]) -> (List<Text>, Int) {
   (rows, cost)
 }
 
-// Returns the sheet that comes back. A translation has the day in it, so that corrections show.
-fn Model.translate(edit self, choices: [(u8, Care)]) -> Text {
-  var sheet = "item,text,context,translation\n"
-  if @sent.is_empty() { return sheet }
+// Returns the sheet that comes back, and whether it has a row to refuse. A translation has the day
+// in it, so that corrections show.
+pub fn Model.translate(edit self, choices: [(u8, Care)]) -> (Text, Bool) {
+  var sheet = "item,text,context,translation\n", is_faulty = false
+  if @sent.is_empty() { return (sheet, false) }
 
   for (choice, care) in choices {
     at = Int(choice) % @sent.size
@@ -244,14 +246,19 @@ fn Model.translate(edit self, choices: [(u8, Care)]) -> Text {
     })
 
     translation = "{item.draft.name} in {item.language.name} {placeholders} on day {@day}"
-    if placeholders == item.draft.placeholder { item.translation = translation }
+    if placeholders == item.draft.placeholder {
+      item.translation = translation
+    } else {
+      is_faulty = true
+    }
+
     sheet += "{at + 1},{item.draft.text},{item.draft.context},{translation}\n"
   }
 
-  sheet
+  (sheet, is_faulty)
 }
 
-fn Model.status(self, id: Id, language: Language) -> Status {
+pub fn Model.status(self, id: Id, language: Language) -> Status {
   draft = @game[id]
   if draft.words == 0 { return :finished(draft.text) }
   if @find(language, draft) is some(at) {
@@ -269,7 +276,7 @@ fn Model.held_lines(self, policy: Policy) -> Int {
 }
 
 // Returns what the files tell the vendors that they're addressed to.
-fn read_post(files: [Document]) -> List<Text> {
+pub fn read_post(files: [Document]) -> List<Text> {
   var told = List<Text>()
   for file in files {
     [_, serial, kind] = file.name.split('-').list() else panic("a name has three parts")
@@ -319,7 +326,7 @@ test "the vendors are told, and the game gets, just what the model says" (steps:
       expect round.held_lines == model.held_lines(policy)
     }
 
-    _ = returns.receive(edit state.ledger, model.translate(step.returned), Set())
+    _ = returns.receive(edit state.ledger, model.translate(step.returned).0, Set())
     for language in Language.all {
       expect status.of_all(state, current, language.name, terms.hold, today)
           .map(line => copy line.status)
