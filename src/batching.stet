@@ -87,6 +87,10 @@ fn gather(ordered: Ledger, ready: [Line], vendor: Vendor) -> Batch {
     is_priced_fairly(result) and identical(result.vendor, vendor)
   }
 
+  claim if succeeds {
+    every quote in result.quotes { is_asked_of(vendor, ready, quote.job) }
+  }
+
   var quotes = List<Quote>(), charges = List<Charge>()
   for language, rate in vendor.rates {
     invariant has_same_words(charges, quotes) and is_at_own_rates(charges, vendor)
@@ -159,6 +163,10 @@ proof fn same_words_join(charges: [Charge], quotes: [Quote], rows: [Charge], quo
   claim has_same_words(charges + rows, quotes + quoted)
 }
 
+pub spec fn is_asked_of(vendor: Vendor, ready: [Line], job: Job) -> Bool {
+  vendor.rates.has(job.language) and any line in ready { line.wording == job.wording }
+}
+
 pub type Decision = no_work | too_small(Batch) | placed(Order)
 
 pub fn order_from(
@@ -169,6 +177,14 @@ pub fn order_from(
 ) -> Decision {
   claim if succeeds and result is :placed(order) {
     is_priced_fairly(order.batch) and identical(order.batch.vendor, vendor)
+  }
+
+  // Earlier items are left alone, and each new one is away with this vendor, for a ready line.
+  claim (old ordered.items).is_prefix_of(ordered.items)
+  claim every at in old ordered.items.size..ordered.items.size {
+    ordered.items[at].progress is :away
+      and ordered.items[at].vendor == vendor.name
+      and is_asked_of(vendor, ready, ordered.items[at].job)
   }
 
   // An order has only work that was never ordered before, and the ledger remembers all of it.

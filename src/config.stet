@@ -45,7 +45,17 @@ pub Clash is Shown {
   }
 }
 
-pub fn Config.languages(self) -> List<Language> { @vendors.flat_map(vendor => vendor.rates.keys()) }
+pub fn Config.languages(self) -> List<Language> {
+  claim every code in result {
+    any vendor in @vendors { vendor.rates.has(code) }
+  }
+
+  claim every vendor in @vendors {
+    every code, _ in vendor.rates { result.has(code) }
+  }
+
+  @vendors.flat_map(vendor => vendor.rates.keys())
+}
 
 pub fn parse(text: Str) -> Config {
   config = json.decode_strict<Config>(text)

@@ -149,13 +149,15 @@ pub fn Ledger.cancel_unneeded(edit self, current: [Line]) -> List<Size> {
   canceled
 }
 
-spec fn is_unneeded(item: Item, current: [Line]) -> Bool {
+pub spec fn is_unneeded(item: Item, current: [Line]) -> Bool {
   item.progress is :away and every line in current { line.wording != item.job.wording }
 }
 
 // Withdraws a cancellation, since the same wording can't be ordered again.
 pub fn Ledger.reinstate(edit self, position: Size) {
   require position < @items.size and @items[position].progress is :canceled
+  claim @items
+    == (old @items).with_item_at(position, Item { ..(old @items)[position], progress: :away })
 
   @items[position].progress = :away
 }
