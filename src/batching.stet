@@ -22,6 +22,11 @@ fn unordered(ordered: Ledger, ready: [Line], language: Str) -> List<Line> {
     ready.has(line) and ordered.find(Job { language, wording: line.wording }) is none
   }
 
+  claim every line in ready {
+    ordered.find(Job { language, wording: line.wording }) is not none
+      or any first in result { first.wording == line.wording }
+  }
+
   claim every a in 0..result.size {
     every b in 0..a { result[a].wording != result[b].wording }
   }
@@ -91,10 +96,19 @@ fn gather(ordered: Ledger, ready: [Line], vendor: Vendor) -> Batch {
     every quote in result.quotes { is_asked_of(vendor, ready, quote.job) }
   }
 
+  claim if succeeds {
+    leaves_nothing_out(result.quotes, ordered.items, ready, vendor)
+  }
+
   var quotes = List<Quote>(), charges = List<Charge>()
   for language, rate in vendor.rates {
     invariant has_same_words(charges, quotes) and is_at_own_rates(charges, vendor)
     invariant every charge in charges { not _rest.has(charge.language) }
+    invariant every code, _ in vendor.rates {
+      _rest.has(code) or every line in ready {
+        is_covered(Job { language: code, wording: line.wording }, quotes, ordered.items)
+      }
+    }
 
     quoted = quote_lines(ordered, unordered(ordered, ready, language), language)
     work = quoted.map(quote => quote.work)
@@ -164,7 +178,26 @@ proof fn same_words_join(charges: [Charge], quotes: [Quote], rows: [Charge], quo
 }
 
 pub spec fn is_asked_of(vendor: Vendor, ready: [Line], job: Job) -> Bool {
-  vendor.rates.has(job.language) and any line in ready { line.wording == job.wording }
+  (any language, _ in vendor.rates { language == job.language })
+    and any line in ready { line.wording == job.wording }
+}
+
+// Every ready line, in each of the vendor's languages, is among the quotes or has been ordered.
+pub spec fn leaves_nothing_out(
+  quotes: [Quote],
+  items: [Item],
+  ready: [Line],
+  vendor: Vendor,
+) -> Bool {
+  every language, _ in vendor.rates {
+    every line in ready {
+      is_covered(Job { language, wording: line.wording }, quotes, items)
+    }
+  }
+}
+
+spec fn is_covered(job: Job, quotes: [Quote], items: [Item]) -> Bool {
+  (any quote in quotes { quote.job == job }) or any item in items { item.job == job }
 }
 
 pub type Decision = no_work | too_small(Batch) | placed(Order)
@@ -211,6 +244,16 @@ pub fn order_from(
       and batch.estimate.charges.sum(charge => charge.amount) < vendor.minimum
       and ordered.items == old ordered.items
   }
+
+  // All of the vendor's work is then in the ledger, unless it's in the batch that waits.
+  claim if succeeds {
+    match result {
+      :too_small(batch) => leaves_nothing_out(batch.quotes, ordered.items, ready, vendor)
+      :no_work | :placed(_) => leaves_nothing_out([], ordered.items, ready, vendor)
+    }
+  }
+
+  claim if succeeds and result is :no_work { ordered.items == old ordered.items }
 
   batch = gather(ordered, ready, vendor)
   if batch.quotes.is_empty() { return :no_work }

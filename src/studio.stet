@@ -1,7 +1,7 @@
 // All that's remembered between runs, and what one run of `order` does to it.
 import time { Date }
 import ./batching { Batch, Order }
-import ./config { Config }
+import ./config { Config, Hold, Vendor }
 import ./documents { Action, Document, Notice }
 import ./history { History }
 import ./ledger { Item, Job, Ledger, Progress, is_unneeded }
@@ -48,18 +48,43 @@ pub fn Studio.run_round(
     tells_all_changes(result.notices, old @ledger.items, @ledger.items)
   }
 
-  @history.observe(current, today)
-  var round = Round {}, ready = List<Line>(), held = List<Line>()
-  for line in current {
-    if not has_words(line) { continue }
-    if policy.holds_back and @history.is_changing_often(line.id, settings.hold, today) {
-      held.push(line)
-    } else {
-      ready.push(line)
+  // Every line that's ready is translated or away in every language, unless it waits in a batch.
+  claim if succeeds {
+    every vendor in settings.vendors {
+      every language, _ in vendor.rates {
+        every line in current {
+          if is_ready(line, @history, settings.hold, policy, today) {
+            is_seen_to(Job { language, wording: line.wording }, @ledger.items, result.too_small)
+          }
+        }
+      }
     }
   }
 
-  prove every line in ready { current.has(line) }
+  // No other line is ordered.
+  claim every at in old @ledger.items.size..@ledger.items.size {
+    any line in current {
+      line.wording == @ledger.items[at].job.wording
+        and is_ready(line, @history, settings.hold, policy, today)
+    }
+  }
+
+  // The orders hold just the ledger's new items, so nothing is sent twice or only thought to be.
+  claim if succeeds {
+    are_sent_as(result.orders, old @ledger.items.size, @ledger.items)
+  }
+
+  claim if succeeds {
+    keep_to_terms(result.orders, result.too_small, settings.vendors, policy.may_top_up)
+  }
+
+  // Files that a crash left unwritten are still owed.
+  claim (old @unwritten).is_prefix_of(@unwritten)
+
+  @history.observe(current, today)
+  (ready, held) = ready_and_held(current, @history, settings.hold, policy, today)
+
+  var round = Round {}
   canceled = @ledger.cancel_unneeded(current)
   round.notices.append(@notify(:cancel, canceled))
   reinstated = @reinstate_needed(ready, settings)
@@ -73,20 +98,15 @@ pub fn Studio.run_round(
 
   round.notices.append(@notify(:reinstate, reinstated))
 
-  spec notified = @ledger.items
-  spec notices = round.notices
-  prove tells_all_changes(notices, old @ledger.items, notified)
-  for vendor in settings.vendors {
-    invariant notified.is_prefix_of(@ledger.items) and round.notices == notices
+  prove tells_all_changes(round.notices, old @ledger.items, @ledger.items)
+  (round.orders, round.too_small) = @place_orders(ready, settings.vendors, policy.may_top_up)
 
-    match batching.order_from(edit @ledger, ready, vendor, policy.may_top_up) {
-      :no_work => {}
-      :too_small(batch) => round.too_small.push(batch)
-      :placed(order) => {
-        @unwritten.append(documents.for_order(order))
-        round.orders.push(order)
-      }
-    }
+  // Whatever is in the ledger for a ready line isn't canceled, or it would have been reinstated.
+  prove every item in @ledger.items { not is_wanted_again(item, ready, settings) }
+  prove every vendor in settings.vendors {
+    sees_to_all(vendor, ready, @ledger.items, round.too_small)
+  } by {
+    served_is_seen_to(vendor, ready, @ledger.items, round.too_small)
   }
 
   // This comes last, since a held line's wording may just have been sent for another line.
@@ -95,6 +115,50 @@ pub fn Studio.run_round(
   round
 }
 
+spec fn is_ready(line: Line, history: History, hold: Hold, policy: Policy, today: Date) -> Bool {
+  has_words(line) and not (policy.holds_back and history.is_changing_often(line.id, hold, today))
+}
+
+// The job is away or translated, or it's in a batch that waits.
+spec fn is_seen_to(job: Job, items: [Item], waiting: [Batch]) -> Bool {
+  (any item in items { item.job == job and item.progress is not :canceled })
+    or any batch in waiting {
+      any quote in batch.quotes { quote.job == job }
+    }
+}
+
+// The orders' quotes, one after another, are the items from `first` on.
+spec fn are_sent_as(orders: [Order], first: Int, items: [Item]) -> Bool {
+  0 <= first <= items.size
+    and orders.flat_map(order => order.batch.quotes.map(quote => quote.job))
+      == items[first..].map(item => item.job)
+}
+
+// No order goes out below its vendor's minimum or with a top-up that wasn't asked for, and no batch
+// waits that could have gone.
+spec fn keep_to_terms(
+  orders: [Order],
+  waiting: [Batch],
+  vendors: [Vendor],
+  may_top_up: Bool,
+) -> Bool {
+  (every order in orders {
+    is_priced_for(vendors, order.batch)
+      and order.batch.estimate.total >= order.batch.vendor.minimum
+      and (may_top_up or order.batch.estimate.top_up == 0)
+  })
+    and every batch in waiting {
+      is_priced_for(vendors, batch)
+        and not may_top_up
+        and batch.estimate.charges.sum(charge => charge.amount) < batch.vendor.minimum
+    }
+}
+
+spec fn is_priced_for(vendors: [Vendor], batch: Batch) -> Bool {
+  batching.is_priced_fairly(batch) and any vendor in vendors { identical(vendor, batch.vendor) }
+}
+
+// A notice lists only its own vendor's items, and truthfully. Every item that changed is in one.
 spec fn tells_all_changes(notices: [Notice], before: [Item], after: [Item]) -> Bool {
   before.size <= after.size
     and (every notice in notices {
@@ -117,6 +181,35 @@ spec fn is_change(action: Action, before: Progress, after: Progress) -> Bool {
   }
 }
 
+// A line with no words is in neither list.
+fn ready_and_held(
+  current: [Line],
+  history: History,
+  hold: Hold,
+  policy: Policy,
+  today: Date,
+) -> (List<Line>, List<Line>) {
+  claim every line in result.0 {
+    current.has(line) and is_ready(line, history, hold, policy, today)
+  }
+
+  claim every line in current {
+    if is_ready(line, history, hold, policy, today) { result.0.has(line) }
+  }
+
+  var ready = List<Line>(), held = List<Line>()
+  for line in current {
+    if not has_words(line) { continue }
+    if policy.holds_back and history.is_changing_often(line.id, hold, today) {
+      held.push(line)
+    } else {
+      ready.push(line)
+    }
+  }
+
+  (ready, held)
+}
+
 // A line such as "..." has nothing to translate.
 pub fn has_words(line: Line) -> Bool { not words.of(line.wording.text).is_empty() }
 
@@ -132,12 +225,7 @@ fn Studio.reinstate_needed(edit self, ready: [Line], settings: Config) -> List<S
   claim every at in result { at < @ledger.items.size }
   claim every at in 0..@ledger.items.size {
     result.has(at) == is_wanted_again((old @ledger.items)[at], ready, settings)
-      and @ledger.items[at]
-        == if result.has(at) {
-          Item { ..(old @ledger.items)[at], progress: :away }
-        } else {
-          (old @ledger.items)[at]
-        }
+      and @ledger.items[at] == away_if(result.has(at), (old @ledger.items)[at])
   }
 
   needed = Set.of(ready.map(line => line.wording))
@@ -145,7 +233,6 @@ fn Studio.reinstate_needed(edit self, ready: [Line], settings: Config) -> List<S
   var positions = List<Size>()
   for position, item in @ledger.items {
     invariant every at in positions { at < position }
-
     invariant every at in 0..position {
       positions.has(at) == is_wanted_again(@ledger.items[at], ready, settings)
     }
@@ -159,12 +246,7 @@ fn Studio.reinstate_needed(edit self, ready: [Line], settings: Config) -> List<S
 
   for done, position in positions {
     invariant every at in 0..@ledger.items.size {
-      @ledger.items[at]
-        == if positions[..done].has(at) {
-          Item { ..(old @ledger.items)[at], progress: :away }
-        } else {
-          (old @ledger.items)[at]
-        }
+      @ledger.items[at] == away_if(positions[..done].has(at), (old @ledger.items)[at])
     }
 
     @ledger.reinstate(position)
@@ -175,14 +257,18 @@ fn Studio.reinstate_needed(edit self, ready: [Line], settings: Config) -> List<S
 
 spec fn is_wanted_again(item: Item, ready: [Line], settings: Config) -> Bool {
   item.progress is :canceled
-    and (any line in ready { line.wording == item.job.wording })
-    and any language in settings.languages() { language == item.job.language }
+    and any vendor in settings.vendors { batching.is_asked_of(vendor, ready, item.job) }
+}
+
+spec fn away_if(is_reinstated: Bool, item: Item) -> Item {
+  if is_reinstated { Item { ..item, progress: :away } } else { item }
 }
 
 // A notice goes to the vendor who was sent the item, even if its language has moved to another.
 fn Studio.notify(edit self, action: Action, positions: [Size]) -> List<Notice> {
-  require every at in positions { at < @ledger.items.size }
+  proved require every at in positions { at < @ledger.items.size }
   claim identical(@ledger, old @ledger) and identical(@history, old @history)
+  claim (old @unwritten).is_prefix_of(@unwritten)
   claim every notice in result {
     notice.action == action and every at in notice.positions {
       positions.has(at) and @ledger.items[at].vendor == notice.vendor
@@ -208,4 +294,69 @@ fn Studio.notify(edit self, action: Action, positions: [Size]) -> List<Notice> {
   }
 
   notices
+}
+
+// Returns the orders that were placed, and the batches that wait for their vendor's minimum.
+fn Studio.place_orders(
+  edit self,
+  ready: [Line],
+  vendors: [Vendor],
+  may_top_up: Bool,
+) -> (List<Order>, List<Batch>) {
+  claim identical(@history, old @history)
+  claim (old @ledger.items).is_prefix_of(@ledger.items)
+    and (old @unwritten).is_prefix_of(@unwritten)
+  claim every at in old @ledger.items.size..@ledger.items.size {
+    @ledger.items[at].progress is :away
+      and any line in ready { line.wording == @ledger.items[at].job.wording }
+  }
+
+  claim if succeeds { are_sent_as(result.0, old @ledger.items.size, @ledger.items) }
+  claim if succeeds { keep_to_terms(result.0, result.1, vendors, may_top_up) }
+  claim if succeeds {
+    every vendor in vendors { is_served(vendor, ready, @ledger.items, result.1) }
+  }
+
+  var orders = List<Order>(), too_small = List<Batch>()
+  for done, vendor in vendors {
+    invariant are_sent_as(orders, old @ledger.items.size, @ledger.items)
+    invariant every earlier in vendors[..done] {
+      is_served(earlier, ready, @ledger.items, too_small)
+    }
+
+    match batching.order_from(edit @ledger, ready, vendor, may_top_up) {
+      :no_work => {}
+      :too_small(batch) => too_small.push(batch)
+      :placed(order) => {
+        @unwritten.append(documents.for_order(order))
+        orders.push(order)
+      }
+    }
+  }
+
+  (orders, too_small)
+}
+
+// All of the vendor's work is in the ledger, apart from what's in one waiting batch.
+spec fn is_served(vendor: Vendor, ready: [Line], items: [Item], waiting: [Batch]) -> Bool {
+  batching.leaves_nothing_out([], items, ready, vendor) or any batch in waiting {
+    batching.leaves_nothing_out(batch.quotes, items, ready, vendor)
+  }
+}
+
+spec fn sees_to_all(vendor: Vendor, ready: [Line], items: [Item], waiting: [Batch]) -> Bool {
+  every language, _ in vendor.rates {
+    every line in ready {
+      is_seen_to(Job { language, wording: line.wording }, items, waiting)
+    }
+  }
+}
+
+proof fn served_is_seen_to(vendor: Vendor, ready: [Line], items: [Item], waiting: [Batch]) {
+  require is_served(vendor, ready, items, waiting)
+  require every item in items {
+    not (item.progress is :canceled and batching.is_asked_of(vendor, ready, item.job))
+  }
+
+  claim sees_to_all(vendor, ready, items, waiting)
 }
