@@ -100,10 +100,14 @@ fn gather(ordered: Ledger, ready: [Line], vendor: Vendor) -> Batch {
     leaves_nothing_out(result.quotes, ordered.items, ready, vendor)
   }
 
+  claim if succeeds { are_all_new(result.quotes, ordered.items) }
+
   var quotes = List<Quote>(), charges = List<Charge>()
   for language, rate in vendor.rates {
     invariant has_same_words(charges, quotes) and is_at_own_rates(charges, vendor)
     invariant every charge in charges { not _rest.has(charge.language) }
+    invariant are_all_new(quotes, ordered.items)
+    invariant every quote in quotes { not _rest.has(quote.job.language) }
     invariant every code, _ in vendor.rates {
       _rest.has(code) or every line in ready {
         is_covered(Job { language: code, wording: line.wording }, quotes, ordered.items)
@@ -177,6 +181,13 @@ proof fn same_words_join(charges: [Charge], quotes: [Quote], rows: [Charge], quo
   claim has_same_words(charges + rows, quotes + quoted)
 }
 
+spec fn are_all_new(quotes: [Quote], items: [Item]) -> Bool {
+  every a in 0..quotes.size {
+    (every item in items { item.job != quotes[a].job })
+      and every b in 0..a { quotes[a].job != quotes[b].job }
+  }
+}
+
 pub spec fn is_asked_of(vendor: Vendor, ready: [Line], job: Job) -> Bool {
   (any language, _ in vendor.rates { language == job.language })
     and any line in ready { line.wording == job.wording }
@@ -212,6 +223,12 @@ pub fn order_from(
     is_priced_fairly(order.batch) and identical(order.batch.vendor, vendor)
   }
 
+  // The ledger never has to refuse an item, which would stop every order. So this fails only if a
+  // price is too large to work out, and then nothing has changed.
+  claim if fails {
+    (fails pricing.TooLarge) and ordered.items == old ordered.items
+  }
+
   // Earlier items are left alone, and each new one is away with this vendor, for a ready line.
   claim (old ordered.items).is_prefix_of(ordered.items)
   claim every at in old ordered.items.size..ordered.items.size {
@@ -226,6 +243,8 @@ pub fn order_from(
       and ordered.items.size == order.first_position + order.batch.quotes.size
       and every at in 0..order.batch.quotes.size {
         ordered.items[order.first_position + at].job == order.batch.quotes[at].job
+          and ordered.items[order.first_position + at].work == order.batch.quotes[at].work
+          and ordered.items[order.first_position + at].order == order.number
           and every earlier in old ordered.items { earlier.job != order.batch.quotes[at].job }
       }
   }
