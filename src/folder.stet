@@ -57,7 +57,15 @@ fn save(state: Studio) { io.save("ledger.json", encode(state)) }
 // Documents are saved along with the change that made them, and only then written out. So a vendor
 // can't be sent what the ledger doesn't know, and the next run writes what a crash left unwritten.
 pub fn change<T, E>(action: fn(edit Studio) -> T fails E) -> (T, List<Document>) {
-  claim before write_out(_) { save(_) returned _ }
+  claim before load() { io.lock returned _ }
+  claim before write_out(document) {
+    last save(saved) returned _ and saved.unwritten.has(document)
+  }
+
+  // What's reported as written was written.
+  claim if succeeds {
+    every document in result.1 { write_out(document) returned _ }
+  }
 
   _lock = io.lock("ledger.lock")
   var state = load()

@@ -9,6 +9,9 @@ import ./returns
 import ./status
 import ./studio { Policy }
 
+// Nothing is written except by `init`, or by a change that's saved before its documents go out.
+claim never uses files except [files.read, folder.start_ledger, folder.change]
+
 // Orders translations of the game text in lines.csv, from the vendors in settings.json.
 type Command =
   | init                     // start an empty ledger in this folder
@@ -28,6 +31,8 @@ data OrderOptions {
 Command is cli.Cli
 
 fn order(options: OrderOptions) -> Text {
+  claim if options.dry_run { folder.change never called }
+
   policy = Policy { may_top_up: options.top_up, holds_back: not options.no_hold }
   if options.dry_run {
     var state = folder.load()
