@@ -325,32 +325,36 @@ fn collect_post(policy: Policy) -> List<Document> {
   post
 }
 
-// Returns the lines that a command prints below its header, with single spaces between columns.
+// Returns the lines that a command prints, with single spaces between columns.
 fn rows_of(arguments: Str) -> List<Text> {
-  output_of(arguments)[1..].map(line => line.words().list().join(" "))
+  output_of(arguments).map(line => line.words().list().join(" "))
 }
 
 fn expect_progress_as_in(plain: Model) {
   var counts = List<Text>()
   for language in plain.lineup.languages() {
-    var exported = List<Text>(), away = 0, held = 0, waiting = 0
+    var exported = List<Text>(), listed = List<Text>()
     for id, _ in plain.game {
       match plain.status(id, language) {
         :finished(text) => exported.push("{id.name},{text}")
-        :away(_, _) => away += 1
-        :held => held += 1
-        :waiting => waiting += 1
+        :away(order, item) => listed.push("{id.name} away in order {order}, as item {item}")
+        :held => listed.push("{id.name} held")
+        :waiting => listed.push("{id.name} waiting")
       }
     }
 
     expect output_of("export {language.name}")[1..] == exported
-    counts.push("{language.name} {exported.size} {away} {held} {waiting}")
+    expect rows_of("status {language.name}") == listed
+    unfinished =
+      ["away", "held", "waiting"].map(word => "{listed.count(row => row.contains(word))}")
+    counts.push("{language.name} {exported.size} {unfinished.join(" ")}")
   }
 
-  expect rows_of("status") == counts
+  expect rows_of("status")[1..] == counts
 }
 
-type Steps = List<Step> where it.size <= 12
+// Commands are slow, so there are few runs, and each has to be long enough to get somewhere.
+type Steps = List<Step> where 8 <= it.size <= 16
 
 test "a whole history of commands does just what the model says" (steps: Steps) {
   in_studio(() => {

@@ -50,8 +50,12 @@ fn Vendor.discount(self, band: Str) -> Int {
   }
 }
 
-// Who has which languages. The settings can change from one lineup to another at any time.
-pub type Lineup = usual | french_moved | german_dropped
+// When a line is held, and who has which languages. The settings can change at any time.
+pub table Lineup | changes: Int | days: Int {
+  usual          | 2            | 4
+  french_moved   | 3            | 9
+  german_dropped | 1            | 2
+}
 
 fn Lineup.vendors(self) -> List<(Vendor, List<Language>)> {
   match self {
@@ -74,7 +78,8 @@ pub fn Lineup.settings(self) -> Text {
       """
   })
 
-  `{"hold": {"changes": 2, "days": 4}, "vendors": [` + vendors.join(", ") + "]}"
+  hold = "\{\"changes\": {@changes}, \"days\": {@days}}"
+  "\{\"hold\": {hold}, \"vendors\": [{vendors.join(", ")}]}"
 }
 
 fn money(cents: Int) -> Text { "{cents / 100}.{(cents % 100).zero_pad(2)}" }
@@ -128,7 +133,7 @@ pub fn Model.begin(edit self, step: Step) {
 }
 
 fn Model.is_restless(self, id: Id) -> Bool {
-  @changes.count(((changed, day)) => changed == id and @day - day < 4) >= 2
+  @changes.count(((changed, day)) => changed == id and @day - day < @lineup.days) >= @lineup.changes
 }
 
 fn Model.find(self, language: Language, draft: Draft) -> Int? {
