@@ -57,6 +57,16 @@ test "a mistake in lines.csv is reported with its place" {
   })
 }
 
+test "a lines.csv that was cut short inside a row cancels nothing" {
+  in_studio(() => {
+    _ = output_of("order")
+    before = contents_of("ledger.json")
+    write_file("lines.csv", first_draft.cut_text(each("inbrott", "hem,")).0)
+    expect run_command("order").exit_code == 2
+    expect contents_of("ledger.json") == before
+  })
+}
+
 test "an order is written once, even if its files are then moved away" {
   in_studio(() => {
     expect output_of("order") == [
@@ -67,6 +77,54 @@ test "an order is written once, even if its files are then moved away" {
     remove_file(first_sheet)
     expect output_of("order") == ["No new orders or notices"]
     expect read_file(first_sheet) is none
+  })
+}
+
+test "a line isn't ordered again when an editor stores its letters or line breaks another way" {
+  in_studio(() => {
+    write_file("lines.csv", "{first_draft}\nverse,\"Gå hem\nnu\",Jägare")
+    _ = output_of("order")
+    write_file("lines.csv", "{first_draft}\r\nverse,\"Ga\u{30a} hem\r\nnu\",Ja\u{308}gare")
+    expect output_of("order --top-up") == ["No new orders or notices"]
+
+    // The same goes for a vendor's editor.
+    row = "3,Ja\u{308}gare,\"Ga\u{30a} hem\r\nnu\",\" Zuru\u{308}ck\r\njetzt \""
+    write_file("back.csv", "item,context,text,translation\n{row}")
+    expect output_of("receive back.csv") == ["back.csv: 1 accepted"]
+    expect run_command("export de").stdout == "id,text\nverse,\" Zurück\njetzt \"\n"
+  })
+}
+
+// Each vendor has its own currency. Only the second one's batch reaches its minimum.
+const three_vendors = `{"vendors": [`
+  + `{"name": "kotoba", "currency": "JPY", "minimum": 500, "rates": {"ja": 20}},`
+  + `{"name": "nordord", "currency": "SEK", "minimum": 10, "rates": {"de": 1.5}},`
+  + `{"name": "sana", "currency": "EUR", "minimum": 5, "rates": {"fi": 0.2}}]}`
+
+fn report_of(arguments: Str) -> List<Text> {
+  output_of(arguments).filter(line => not line.starts_with("Wrote "))
+}
+
+test "each vendor waits for its own minimum, and is told to cancel just its own items" {
+  in_studio(() => {
+    write_file("settings.json", three_vendors)
+    expect report_of("order") == [
+      "Order 1 to nordord: 11 words, 16.50 SEK",
+      "Waiting for kotoba's minimum: 11 words, 280.00 JPY short",
+      "Waiting for sana's minimum: 11 words, 2.80 EUR short",
+    ]
+    expect report_of("order --top-up") == [
+      "Order 2 to kotoba: 11 words, 500.00 JPY, of which 280.00 is a top-up",
+      "Order 3 to sana: 11 words, 5.00 EUR, of which 2.80 is a top-up",
+    ]
+    write_file("lines.csv", first_draft.lines()[..2].join("\n"))
+    expect report_of("order") == [
+      "Notice 1 to nordord: cancel 1 item",
+      "Notice 2 to kotoba: cancel 1 item",
+      "Notice 3 to sana: cancel 1 item",
+    ]
+    expect contents_of("outbox/kotoba/notice-0002-cancel.csv").lines()[1..]
+      == [`cancel,4,2,ja,hello,Mor,"Välkommen hem, {name}!",2,new`]
   })
 }
 
@@ -179,6 +237,18 @@ test "a ledger that's lost, damaged or out of date doesn't lead to a second orde
   })
 }
 
+test "no file in the outbox is written over, whichever of a run's files has its name" {
+  name = each("notice-0001-cancel.csv", "order-0002-de.csv", "order-0002-estimate.txt")
+  path = "outbox/nordord/{name}"
+  with_a_rewrite_pending(() => {
+    before = contents_of("ledger.json")
+    write_file(path, "sent earlier")
+    expect run_command("order")
+      == refusal("\"{path}\" isn't in the ledger. Is ledger.json an old copy?")
+    expect contents_of(path) == "sent earlier" and contents_of("ledger.json") == before
+  })
+}
+
 test "a ledger that was edited to break a rule stops every command, and is left as it is" {
   command = each("export de", "status", "order", "receive back.csv")
   in_studio(() => {
@@ -211,6 +281,35 @@ test "a missing placeholder is reported, and the row can be sent again" {
     }
 
     expect output_of("receive back.csv") == ["back.csv: 1 unchanged, 1 accepted"]
+  })
+}
+
+test "each refusal is explained, and sets the exit code even if a later file is sound" {
+  sheet = """
+    item,context,text,translation
+    9,Mor,Hej,Hallo
+    1,Mor,Hej,Hallo
+    3,,%s har %d liv,%s hat %d %d Leben
+    3,,%s har %d liv,%d Leben hat %s
+    3,,%s har %d liv,
+    3,,%s har %d liv,%s hat %d Lieben
+    3,,%s har %d liv,%s hat %d Leben
+    """
+  in_studio(() => {
+    write_file("lines.csv", "{first_draft}\nlives,%s har %d liv,")
+    _ = output_of("order")
+    write_file("bad.csv", sheet)
+    outcome = run_command("receive bad.csv back.csv")
+    expect outcome.exit_code == 1
+    expect outcome.stdout.lines() == [
+      "bad.csv: 4 refused, 1 blank, 1 accepted, 1 corrected",
+      "  row 2, item 9: no such item was ordered",
+      "  row 3, item 1: the text or context isn't what was ordered",
+      "  row 4, item 3: the translation has an extra %d",
+      "  row 5, item 3: the translation has unnumbered placeholders in another order",
+      "back.csv: 2 accepted",
+    ]
+    expect output_of("export de")[3] == "lives,%s hat %d Leben"
   })
 }
 

@@ -5,8 +5,19 @@ test "each kind of placeholder is found" {
 }
 
 test "signs in ordinary prose aren't placeholders" {
-  text =
-    each("50% skada", "50%ig", "100%%s", `{{namn}}`, `{ hej }`, "a < b > c", "<3 >", "%", `{`, "</")
+  text = each(
+    "50% skada",
+    "50%ig",
+    "100%%s",
+    `{{namn}}`,
+    `{ hej }`,
+    "a < b > c",
+    "<3 >",
+    "<a\nb>",
+    "%",
+    `{`,
+    "</",
+  )
   expect split(text) == Parts { prose: text, placeholders: [] }
 }
 
