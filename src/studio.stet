@@ -105,8 +105,6 @@ pub fn Studio.run_round(
   prove every item in @ledger.items { not is_wanted_again(item, ready, settings) }
   prove every vendor in settings.vendors {
     sees_to_all(vendor, ready, @ledger.items, round.too_small)
-  } by {
-    served_is_seen_to(vendor, ready, @ledger.items, round.too_small)
   }
 
   // This comes last, since a held line's wording may just have been sent for another line.
@@ -350,13 +348,4 @@ spec fn sees_to_all(vendor: Vendor, ready: [Line], items: [Item], waiting: [Batc
       is_seen_to(Job { language, wording: line.wording }, items, waiting)
     }
   }
-}
-
-proof fn served_is_seen_to(vendor: Vendor, ready: [Line], items: [Item], waiting: [Batch]) {
-  require is_served(vendor, ready, items, waiting)
-  require every item in items {
-    not (item.progress is :canceled and batching.is_asked_of(vendor, ready, item.job))
-  }
-
-  claim sees_to_all(vendor, ready, items, waiting)
 }
