@@ -49,7 +49,11 @@ pub fn load() -> Studio {
   decode(contents) catch e { fail error.other("ledger.json: {e}") }
 }
 
-fn save(state: Studio) { io.save("ledger.json", encode(state)) }
+fn save(state: Studio) {
+  claim if succeeds { io.save returned _ }
+
+  io.save("ledger.json", encode(state))
+}
 
 // Every command that changes the ledger goes through here. Returns the action's result, and the
 // documents that were put in the outbox.
@@ -90,6 +94,8 @@ fn refuse_if_taken(document: Document) {
 }
 
 fn write_out(document: Document) {
+  claim if succeeds { io.save returned _ }
+
   io.make_folders("outbox/{document.vendor}")
   io.save(outbox_path(document), document.contents)
 }

@@ -20,6 +20,11 @@ pub fn History.observe(edit self, current: [Line], today: Date) {
 }
 
 pub fn History.is_changing_often(self, id: Str, hold: Hold, today: Date) -> Bool {
+  claim result
+    == (@by_id.get(id) is some(edits)
+      and edits.dates.count(date => -hold.days < time.days_between(date, today) < hold.days)
+        >= hold.changes)
+
   // A line that's left alone is released, even if a wrong clock dated a change far in the future.
   claim if result {
     @by_id.get(id) is some(edits)

@@ -3,6 +3,7 @@ import time { Date }
 import ./config { Hold }
 import ./ledger { Job, item_number }
 import ./lines { Line }
+import ./placeholders
 import ./studio { Studio }
 
 pub type Status =
@@ -18,6 +19,11 @@ pub fn of(state: Studio, line: Line, language: Str, hold: Hold, today: Date) -> 
       :finished(translation) => state.ledger.translation(line, language) == translation
       else => state.ledger.translation(line, language) is none
     }
+  }
+
+  // Whatever is exported for a line has that line's placeholders.
+  claim if result is :finished(text) {
+    text == line.wording.text or placeholders.check(line.wording.text, text) is none
   }
 
   if state.ledger.translation(line, language) is some(translation) { return :finished(translation) }
