@@ -30,8 +30,11 @@
 - Likeness ignores case, placeholders and the punctuation around words, but only the very same text
   is 100% alike. Of equal matches, the one that was ordered last is used.
 - Work that's still away earns no discount for a later order. An outdated translation does.
-- Only a real run of `order` records that a line changed. Days are counted in UTC. A new line hasn't
-  changed, so it isn't held back.
+- Only a real run of `order` records that a line changed, so until then `status` can show a line as
+  waiting that the run will hold. Days are counted in UTC. A new line hasn't changed, so it isn't
+  held back.
+- `order` counts a line as held back if it's changing often and, after the run, some language has it
+  neither away nor translated. A held line's wording is still sent for another line that has it.
 - A cancellation goes at once. A reinstatement waits for a held line, but not for the minimum.
 - Dropping a language from settings.json doesn't cancel what's away, but nothing is reinstated in it.
 - Each language has one vendor, and a lower-case code. A new code is a new language.
@@ -43,5 +46,8 @@
 - After a crash, the next `order` or `receive` writes the interrupted run's files, under the same
   names and numbers, even those that had already been written.
 - `order` stops if ledger.json is missing, or if a new file's name is already taken in the outbox.
+- Every command but `init` stops if ledger.json has an item twice, or a translation whose
+  placeholders are wrong. It says which, and the file has to be mended or restored by hand. So a
+  release that changes what counts as a placeholder has to deal with the translations already kept.
 - Runs take turns by ledger.lock, which belongs to the user who made it. Between runs it can be
   removed, so that another user can take over the folder.

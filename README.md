@@ -48,26 +48,47 @@ others. Unnumbered ones such as `%s` have to stay in order.
 
 ## What's proved, and what's only tested
 
+The proofs are about what's in memory, from the lines and settings that were read to the orders and
+notices that are then laid out as files. They say nothing of a run that panics or runs out of memory.
+
 Proved:
-- An order never has a text and context that the ledger already has for that language. The ledger
-  remembers all that's ordered, and refuses a second copy, which is also checked on every load.
-- A line with words is finished exactly when there's a returned translation of its current text and
-  context in that language. A translation is filed only under the wording that came back beside it.
-- A language's words are each added up in their own band and no other, and an estimate's bands have
-  as many words as its order. A band's price is words times the discounted rate, rounded half up.
-- An order's total is never below the vendor's minimum, and has a top-up only if one was allowed.
-  A batch waits only if it's below the minimum.
-- A translation is refused if it lacks a placeholder that was found in its source.
-- An item is canceled exactly when it's away and no current line has its wording.
+- **Ordering once.** The ledger never has a text and context twice for one language, and never
+  forgets an item. A run's orders hold just the items that it adds to the ledger.
+- **Ordering everything.** After a run, each line that has words and isn't held back is translated
+  or away in every language of every vendor, or is in a batch that's below its vendor's minimum. No
+  other line is ordered. A line is held exactly when enough of its recorded changes are recent.
+  Recording those changes is only tested.
+- **Finished lines.** A line with words is finished exactly when there's a returned translation of
+  its current text and context in that language. A translation is filed only under the wording that
+  came back beside it, and is never lost, except to a later one.
+- **Bands and prices.** Each language and band has as many words in an order's estimate as in its
+  lines, in one row. That row's price is its words times that language's own rate, less that band's
+  discount, rounded half up. Counting a line's words and choosing its band are only tested.
+- **Minimums.** An order's total is its rows' prices or the vendor's minimum, whichever is more, and
+  it has a top-up only if one was allowed.
+- **Placeholders.** A translation passes the check exactly when it has each placeholder as often as
+  its source does, no others, and the unnumbered ones in order. Every translation in the ledger has
+  passed. Finding the placeholders in a text is only tested.
+- **Cancellations.** A run never cancels an item whose wording a current line has, even a held one,
+  and it cancels every other item that's away. Each item that it cancels or reinstates is in a notice
+  to the vendor who was sent it, and a notice lists nothing else.
+- **Writing.** A document goes to the outbox only after a ledger that holds it has been saved. One
+  function does that, and a dry run never calls it. Nothing else writes, except to start a new ledger.
+
+Checked each time that ledger.json is loaded, since it could have been edited: that nothing is
+ordered twice, and that each translation has its placeholders.
 
 Only tested:
-- Finding placeholders, counting words, and choosing a line's match and band. The search is compared
-  with trying every earlier line.
-- That all unsent work does get ordered, and when lines are held back or reinstated. Generated
-  histories of edits and returns are compared with a plain model.
-- The command line, reading and writing each file, and handing the proved rules the right lines,
-  rates and discounts.
+- Finding placeholders, counting words, putting "å" and line breaks in one form, and choosing a
+  line's match and band. The search is compared with trying every earlier line.
+- Reading each file, and laying out and addressing the sheets, estimates, notices and reports. That
+  includes the counts of held lines, and what `export` prints.
+- The command line, and handing the proved rules the right lines, settings, options and day.
 - That a kill, a power cut, a failing disk or two runs at once can't lose an order or place it twice.
+
+Generated histories of edits, orders and returns are also compared with a plain model, both in
+memory and through the command line. They have two vendors with their own rates, discounts and
+minimums, languages that move, and translators who drop or repeat placeholders.
 
 With 100,000 lines in ten languages, a command takes 2 to 8 seconds and up to 1.8 GB of memory.
 Ordering after half of the lines were rewritten takes about 30 seconds.
