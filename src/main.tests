@@ -401,6 +401,21 @@ test "an order that couldn't be written is written later, and not placed again" 
   })
 }
 
+test "a sheet that was sent after a run stopped partway isn't put in the outbox again" {
+  in_studio(() => {
+    write_file("settings.json", three_vendors)
+    write_file("outbox/sana", "a file where the folder should be")
+    expect run_command("order --top-up").exit_code == 2
+    sent = "outbox/kotoba/order-0001-ja.csv"
+    expect read_file(sent) is not none
+    remove_file(sent)
+
+    remove_file("outbox/sana")
+    expect output_of("order").has("Wrote outbox/sana/order-0003-fi.csv")
+    expect read_file(sent) is none
+  })
+}
+
 // Runs `order`, after a dry run that has to say the same, and takes its files out of the outbox.
 fn collect_post(policy: Policy) -> List<Document> {
   var command = "order"
