@@ -416,6 +416,31 @@ test "a sheet that was sent after a run stopped partway isn't put in the outbox 
   })
 }
 
+const rewrite_files: List<Text> = [
+  "notice-0001-cancel.csv", "order-0002-de.csv", "order-0002-estimate.txt",
+]
+
+// Takes the rewrite's files out of the outbox, as whoever sends them does, and returns their names.
+fn send_rewrite_files() -> List<Text> {
+  names = rewrite_files.filter(name => read_file("outbox/nordord/{name}") is not none)
+  for name in names { remove_file("outbox/nordord/{name}") }
+  names
+}
+
+test "whatever fails, someone who sends all that's in the outbox sends each file once" {
+  next_command = each("order", "receive back.csv")
+  with_a_rewrite_pending(() => {
+    _ = simulate(() => run_command("order"))
+    var sent = send_rewrite_files()
+    for command in [next_command, "order"] {
+      _ = output_of(command)
+      sent.append(send_rewrite_files())
+    }
+
+    expect sent.sorted() == rewrite_files
+  })
+}
+
 // Runs `order`, after a dry run that has to say the same, and takes its files out of the outbox.
 fn collect_post(policy: Policy) -> List<Document> {
   var command = "order"
