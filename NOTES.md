@@ -43,8 +43,9 @@
 - If one of the files given to `receive` can't be read, nothing is kept from any of them.
 - CSV that comes in may have commas, semicolons or tabs. In a vendor's sheet, a cell that a
   spreadsheet would run or convert, such as "- Hej", gets a ' before it, which `receive` takes off.
-- After a crash, the next `order` or `receive` writes the interrupted run's files, under the same
-  names and numbers, even those that had already been written.
+- After a crash or a failure, the next `order` or `receive` puts the rest of that run's files in the
+  outbox, and none that were there already. One file can still come twice, under the same name, if
+  its move is cut short on a disk with no journal, or on the way to an outbox on another disk.
 - `order` stops if ledger.json is missing, or if a new file's name is already taken in the outbox.
 - Every command but `init` stops if ledger.json has an item twice, or a translation whose
   placeholders are wrong. It says which, and the file has to be mended or restored by hand. So a

@@ -28,6 +28,8 @@ and `--no-hold` to send lines that are still changing. The exit code is 1 if `re
   percentage off in each band (none unless given). A line is held back while it has changed
   `changes` times in the last `days` days (2 in 7 unless given). See example/settings.json.
 - **ledger.json** remembers every order and translation. Back it up.
+- **ledger.pending/** has the files that are on their way to the outbox. Leave it alone, and keep it
+  with ledger.json.
 - **outbox/VENDOR/** gets the files for you to send: order sheets, estimates, and notices that cancel
   items or reinstate them. You can move them away once they're sent.
 
@@ -72,8 +74,9 @@ Proved:
 - **Cancellations.** A run never cancels an item whose wording a current line has, even a held one,
   and it cancels every other item that's away. Each item that it cancels or reinstates is in a notice
   to the vendor who was sent it, and a notice lists nothing else.
-- **Writing.** A document goes to the outbox only after a ledger that holds it has been saved. One
-  function does that, and a dry run never calls it. Nothing else writes, except to start a new ledger.
+- **Writing.** A document is written only after a ledger that holds it has been saved, and files go
+  to the outbox only once the saved ledger has nothing left to write. One function does that, and a
+  dry run never calls it. Nothing else writes, except to start a new ledger.
 
 Checked each time that ledger.json is loaded, since it could have been edited: that nothing is
 ordered twice, and that each translation has its placeholders.
@@ -84,7 +87,8 @@ Only tested:
 - Reading each file, and laying out and addressing the sheets, estimates, notices and reports. That
   includes the counts of held lines, and what `export` prints.
 - The command line, and handing the proved rules the right lines, settings, options and day.
-- That a kill, a power cut, a failing disk or two runs at once can't lose an order or place it twice.
+- That a kill, a power cut, a failing disk or two runs at once can't lose an order or place it twice,
+  and that each file reaches the outbox once. NOTES.md has the exception.
 
 Generated histories of edits, orders and returns are also compared with a plain model, both in
 memory and through the command line. They have two vendors with their own rates, discounts and

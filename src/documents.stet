@@ -6,6 +6,11 @@ import ./sheets
 
 pub data Document { vendor: Text, name: Text, contents: Text }
 
+// A document's place in the outbox.
+pub data Address { vendor: Text, name: Text }
+
+pub fn Document.address(self) -> Address { Address { vendor: @vendor, name: @name } }
+
 // Returns a sheet to fill in for each language, and the estimate for them all.
 pub fn for_order(order: Order) -> List<Document> {
   var rows = Map<Text, List<List<Text>>>()

@@ -1,9 +1,10 @@
 // The files in the working folder. No other module touches the disk.
 import error
+import file_details
 import io
 import json
 import ./config { Config }
-import ./documents { Document }
+import ./documents { Address, Document }
 import ./history { History }
 import ./ledger { Item, Ledger }
 import ./lines { Line }
@@ -56,46 +57,88 @@ fn save(state: Studio) {
 }
 
 // Every command that changes the ledger goes through here. Returns the action's result, and the
-// documents that were put in the outbox.
+// files that were put in the outbox.
 //
-// Documents are saved along with the change that made them, and only then written out. So a vendor
-// can't be sent what the ledger doesn't know, and the next run writes what a crash left unwritten.
-pub fn change<T, E>(action: fn(edit Studio) -> T fails E) -> (T, List<Document>) {
+// A document is saved along with the change that made it, then written to ledger.pending/, and only
+// moved to the outbox once the ledger no longer owes it. So a vendor can't be sent what the ledger
+// doesn't know, and the run after a crash adds just the files that never reached the outbox.
+pub fn change<T, E>(action: fn(edit Studio) -> T fails E) -> (T, List<Address>) {
   claim before load() { io.lock returned _ }
-  claim before write_out(document) {
+  claim before write_pending(document) {
     last save(saved) returned _ and saved.unwritten.has(document)
   }
 
+  // Nothing that reaches the outbox can be written again.
+  claim before move_to_outbox(_) { last save(saved) returned _ and saved.unwritten.is_empty() }
+
   // What's reported as written was written.
   claim if succeeds {
-    every document in result.1 { write_out(document) returned _ }
+    every address in result.1 { move_to_outbox(address) returned _ }
   }
 
   _lock = io.lock("ledger.lock")
   var state = load()
   left_over = state.unwritten.size
   outcome = action(edit state)
-  for document in state.unwritten[left_over..] { refuse_if_taken(document) }
+  for document in state.unwritten[left_over..] { refuse_if_taken(document.address()) }
   save(state)
 
-  written = replace(edit state.unwritten, [])
-  for document in written { write_out(document) }
-  if not written.is_empty() { save(state) }
-  (outcome, written)
+  owed = replace(edit state.unwritten, [])
+  for document in owed { write_pending(document) }
+  if not owed.is_empty() { save(state) }
+
+  sync_earlier_moves()
+  addresses = list_pending()
+  for address in addresses { move_to_outbox(address) }
+  (outcome, addresses)
 }
 
-fn outbox_path(document: Document) -> Path { "outbox/{document.vendor}/{document.name}" }
+fn pending_path(address: Address) -> Path { "ledger.pending/{address.vendor}/{address.name}" }
+fn outbox_path(address: Address) -> Path { "outbox/{address.vendor}/{address.name}" }
 
-fn refuse_if_taken(document: Document) {
-  path = outbox_path(document)
-  if io.exists(path) {
-    fail error.other("{path} isn't in the ledger. Is ledger.json an old copy?")
+fn refuse_if_taken(address: Address) {
+  for path in [outbox_path(address), pending_path(address)] {
+    if io.exists(path) {
+      fail error.other("{path} isn't in the ledger. Is ledger.json an old copy?")
+    }
   }
 }
 
-fn write_out(document: Document) {
+fn write_pending(document: Document) {
   claim if succeeds { io.save returned _ }
 
-  io.make_folders("outbox/{document.vendor}")
-  io.save(outbox_path(document), document.contents)
+  io.make_folders("ledger.pending/{document.vendor}")
+  io.save(pending_path(document.address()), document.contents)
+}
+
+fn list_pending() -> List<Address> {
+  pending_vendors().flat_map(vendor => {
+    visible_names("ledger.pending/{vendor}").map(name => Address { vendor, name })
+  })
+}
+
+fn pending_vendors() -> List<Text> {
+  if io.exists("ledger.pending") { visible_names("ledger.pending") } else { [] }
+}
+
+// A hidden file is what's left of a save that was cut short, or belongs to a file manager.
+fn visible_names(path: Path) -> List<Text> {
+  io.list_names(path).filter(name => not name.starts_with("."))
+}
+
+// It isn't a plain rename, since the outbox may be a link to another disk.
+fn move_to_outbox(address: Address) {
+  claim if succeeds { file_details.move returned _ }
+
+  io.make_folders("outbox/{address.vendor}")
+  file_details.move(pending_path(address), outbox_path(address))
+}
+
+// If a run stopped just after a move, a power cut could still put the file back to be sent again.
+// The outbox comes first, so that a cut in between can't leave the file in neither folder.
+fn sync_earlier_moves() {
+  for vendor in pending_vendors() {
+    if io.exists("outbox/{vendor}") { io.sync("outbox/{vendor}") }
+    io.sync("ledger.pending/{vendor}")
+  }
 }

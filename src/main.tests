@@ -239,7 +239,7 @@ test "a ledger that's lost, damaged or out of date doesn't lead to a second orde
 
 test "no file in the outbox is written over, whichever of a run's files has its name" {
   name = each("notice-0001-cancel.csv", "order-0002-de.csv", "order-0002-estimate.txt")
-  path = "outbox/nordord/{name}"
+  path = "{each("outbox", "ledger.pending")}/nordord/{name}"
   with_a_rewrite_pending(() => {
     before = contents_of("ledger.json")
     write_file(path, "sent earlier")
@@ -389,10 +389,11 @@ test "whatever fails, a sheet is received whole or not at all" {
 }
 
 test "an order that couldn't be written is written later, and not placed again" {
+  obstacle = each("outbox/nordord", "ledger.pending/nordord")
   in_studio(() => {
-    write_file("outbox/nordord", "a file where the folder should be")
+    write_file(obstacle, "a file where the folder should be")
     expect run_command("order").exit_code == 2
-    remove_file("outbox/nordord")
+    remove_file(obstacle)
     expect output_of("order") == [
       "No new orders or notices",
       "Wrote outbox/nordord/order-0001-de.csv",
@@ -427,17 +428,44 @@ fn send_rewrite_files() -> List<Text> {
   names
 }
 
-test "whatever fails, someone who sends all that's in the outbox sends each file once" {
-  next_command = each("order", "receive back.csv")
+// Runs two more commands, and returns all that's sent before, between and after them.
+fn send_while_recovering() -> List<Text> {
+  write_file("empty.csv", german.lines()[0])
+  var sent = send_rewrite_files()
+  for command in [each("order", "receive empty.csv"), "order"] {
+    _ = output_of(command)
+    sent.append(send_rewrite_files())
+  }
+
+  sent.sorted()
+}
+
+test "after a kill or a failing disk, whoever empties the outbox sends each file once" {
+  with_a_rewrite_pending(() => {
+    _ = simulate(except: [:power_loss], () => run_command("order"))
+    expect send_while_recovering() == rewrite_files
+  })
+}
+
+// A disk with no journal can keep both names of a file that's being moved. Once the one in the
+// outbox has been sent, nothing tells that from a move that never began.
+test "after a power cut, a file is sent again only if the disk left it in both folders" {
   with_a_rewrite_pending(() => {
     _ = simulate(() => run_command("order"))
-    var sent = send_rewrite_files()
-    for command in [next_command, "order"] {
-      _ = output_of(command)
-      sent.append(send_rewrite_files())
-    }
+    in_both = rewrite_files.filter(name => {
+      ["outbox", "ledger.pending"].all(top => read_file("{top}/nordord/{name}") is not none)
+    })
 
-    expect sent.sorted() == rewrite_files
+    expect in_both.size <= 1
+    expect send_while_recovering() == (rewrite_files + in_both).sorted()
+  })
+}
+
+test "a hidden file in ledger.pending isn't put in the outbox" {
+  in_studio(() => {
+    _ = output_of("order")
+    write_file("ledger.pending/{each("", "nordord/")}.DS_Store", "")
+    expect output_of("order") == ["No new orders or notices"]
   })
 }
 

@@ -3,7 +3,7 @@ import csv
 import printf
 import unicode
 import ./batching { Batch }
-import ./documents { Document }
+import ./documents { Address }
 import ./ledger { Refusal }
 import ./returns { Checked, Verdict }
 import ./status { Counts, LineStatus }
@@ -39,8 +39,8 @@ pub fn of_round(round: Round) -> Text {
 
 fn word_count(batch: Batch) -> Text { batch.words().with_noun("word", "words") }
 
-pub fn of_written(written: [Document]) -> Text {
-  written.map(document => "Wrote outbox/{document.vendor}/{document.name}\n").join("")
+pub fn of_written(written: [Address]) -> Text {
+  written.map(address => "Wrote outbox/{address.vendor}/{address.name}\n").join("")
 }
 
 pub fn of_returned(file_name: Str, rows: [Checked]) -> Text {

@@ -8,7 +8,7 @@ import ./ledger { Item, Job, Ledger, Progress, is_unneeded }
 import ./lines { Line }
 import ./words
 
-// `unwritten` has the documents that may not have reached the outbox yet.
+// `unwritten` has the documents that may not have been written as files yet.
 pub data Studio {
   ledger: Ledger = Ledger(),
   history: History = History {},
