@@ -402,6 +402,19 @@ test "an order that couldn't be written is written later, and not placed again" 
   })
 }
 
+test "a dry run names the files that an earlier run left unwritten" {
+  in_studio(() => {
+    write_file("outbox/nordord", "a file where the folder should be")
+    expect run_command("order").exit_code == 2
+    expect output_of("order --dry-run") == [
+      "No new orders or notices",
+      "An earlier run didn't write outbox/nordord/order-0001-de.csv",
+      "An earlier run didn't write outbox/nordord/order-0001-estimate.txt",
+      "Dry run: nothing was saved",
+    ]
+  })
+}
+
 test "a sheet that was sent after a run stopped partway isn't put in the outbox again" {
   in_studio(() => {
     write_file("settings.json", three_vendors)
