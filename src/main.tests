@@ -474,6 +474,16 @@ test "after a power cut, a file is sent again only if the disk left it in both f
   })
 }
 
+test "whatever fails, a dry run names just the files that are still to reach the outbox" {
+  with_a_rewrite_pending(() => {
+    _ = simulate(() => run_command("order"))
+    named = output_of("order --dry-run").filter(line => line.contains("outbox/"))
+    write_file("empty.csv", german.lines()[0])
+    expect named.map(line => line.replace("An earlier run didn't write", "Wrote"))
+      == output_of("receive empty.csv")[1..]
+  })
+}
+
 test "a hidden file in ledger.pending isn't put in the outbox" {
   in_studio(() => {
     _ = output_of("order")
