@@ -45,7 +45,7 @@
   spreadsheet would run or convert, such as "- Hej", gets a ' before it, which `receive` takes off.
 - After a crash or a failure, the next `order` or `receive` puts the rest of that run's files in the
   outbox, and none that were there already. One file can still come twice, under the same name, if
-  its move is cut short on a disk with no journal, or on the way to an outbox on another disk.
+  a power cut undoes its move, or if a run stops while moving it to an outbox on another disk.
 - `order` stops if ledger.json is missing, or if a new file's name is already taken in the outbox.
 - Every command but `init` stops if ledger.json has an item twice, or a translation whose
   placeholders are wrong. It says which, and the file has to be mended or restored by hand. So a

@@ -78,9 +78,9 @@ pub fn change<T, E>(action: fn(edit Studio) -> T fails E) -> (T, List<Address>) 
 
   _lock = io.lock("ledger.lock")
   var state = load()
-  left_over = state.unwritten.size
+  first_new = state.unwritten.size
   outcome = action(edit state)
-  for document in state.unwritten[left_over..] { refuse_if_taken(document.address()) }
+  for document in state.unwritten[first_new..] { refuse_if_taken(document.address()) }
   save(state)
 
   owed = replace(edit state.unwritten, [])
@@ -91,6 +91,13 @@ pub fn change<T, E>(action: fn(edit Studio) -> T fails E) -> (T, List<Address>) 
   addresses = list_pending()
   for address in addresses { move_to_outbox(address) }
   (outcome, addresses)
+}
+
+// Returns the files that an interrupted run didn't get into the outbox.
+pub fn left_over(state: Studio) -> List<Address> {
+  var addresses = list_pending()
+  for document in state.unwritten { _ = addresses.push_unique(document.address()) }
+  addresses
 }
 
 fn pending_path(address: Address) -> Path { "ledger.pending/{address.vendor}/{address.name}" }

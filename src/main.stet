@@ -36,7 +36,8 @@ fn order(options: OrderOptions) -> Text {
   policy = Policy { may_top_up: options.top_up, holds_back: not options.no_hold }
   if options.dry_run {
     var state = folder.load()
-    return reports.of_round(run_round(edit state, policy)) + "Dry run: nothing was saved\n"
+    left_over = folder.left_over(state)
+    return reports.of_round(run_round(edit state, policy)) + reports.of_dry_run(left_over)
   }
 
   (round, written) = folder.change((edit state) => run_round(edit state, policy))

@@ -474,9 +474,10 @@ test "after a power cut, a file is sent again only if the disk left it in both f
   })
 }
 
-test "whatever fails, a dry run names just the files that are still to reach the outbox" {
+// Power cuts are left out, since one can come after the dry run and undo a move that it saw.
+test "after a kill or a failing disk, a dry run names the files still to reach the outbox" {
   with_a_rewrite_pending(() => {
-    _ = simulate(() => run_command("order"))
+    _ = simulate(except: [:power_loss], () => run_command("order"))
     named = output_of("order --dry-run").filter(line => line.contains("outbox/"))
     write_file("empty.csv", german.lines()[0])
     expect named.map(line => line.replace("An earlier run didn't write", "Wrote"))

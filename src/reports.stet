@@ -39,8 +39,14 @@ pub fn of_round(round: Round) -> Text {
 
 fn word_count(batch: Batch) -> Text { batch.words().with_noun("word", "words") }
 
-pub fn of_written(written: [Address]) -> Text {
-  written.map(address => "Wrote outbox/{address.vendor}/{address.name}\n").join("")
+pub fn of_written(written: [Address]) -> Text { list_files("Wrote", written) }
+
+pub fn of_dry_run(left_over: [Address]) -> Text {
+  list_files("An earlier run didn't write", left_over) + "Dry run: nothing was saved\n"
+}
+
+fn list_files(lead: Str, addresses: [Address]) -> Text {
+  addresses.map(address => "{lead} outbox/{address.vendor}/{address.name}\n").join("")
 }
 
 pub fn of_returned(file_name: Str, rows: [Checked]) -> Text {
