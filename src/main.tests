@@ -219,6 +219,15 @@ test "status counts a line as held until the day that it's released" {
   })
 }
 
+test "status shows a line as held if its latest change will hold it" {
+  with_a_rewrite_pending(() => {
+    _ = output_of("order")
+    rewrite("staden", "borgen")
+    expect output_of("status de")[0] == "gate   held"
+    expect output_of("order").has("Held back for changing often: 1 line")
+  })
+}
+
 test "a ledger that's lost, damaged or out of date doesn't lead to a second order" {
   in_studio(() => {
     empty = contents_of("ledger.json")
