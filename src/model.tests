@@ -314,17 +314,21 @@ fn cell(sheet: csv.Reader, name: Str) -> Text {
   csv.unescape_formula(sheet.get(name) else panic("a column is missing"))
 }
 
+fn Model.today(self) -> Date {
+  Date.of(2027, 1, 1)?.plus_days(@day) else panic("that's a date")
+}
+
+fn Model.current(self) -> List<Line> {
+  @game.map((id, draft) => Line { id: id.name, wording: Wording(draft.text, draft.context) })
+}
+
 test "the vendors are told, and the game gets, just what the model says" (steps: List<Step>) {
   var model = Model {}, state = Studio {}
   for step in steps {
     model.begin(step)
     terms = config.parse(model.lineup.settings())
-    today = Date.of(2027, 1, 1)?.plus_days(model.day) else panic("that's a date")
-    current = model.game.map((id, draft) => Line {
-      id: id.name,
-      wording: Wording(draft.text, draft.context),
-    })
-
+    today = model.today()
+    current = model.current()
     if step.policy is some(policy) {
       round = state.run_round(current, terms, policy, today)
       expect read_post(replace(edit state.unwritten, [])).sorted() == model.order(policy).sorted()
@@ -336,6 +340,21 @@ test "the vendors are told, and the game gets, just what the model says" (steps:
       expect status.of_all(state, current, language.name, terms.hold, today)
           .map(line => copy line.status)
         == model.game.keys().map(id => model.status(id, language))
+    }
+  }
+}
+
+test "an order with a top-up sends every line that was shown as waiting" (steps: List<Step>) {
+  var model = Model {}, state = Studio {}
+  for step in steps {
+    model.begin(step)
+    terms = config.parse(model.lineup.settings())
+    today = model.today()
+    current = model.current()
+    waiting = current.filter(line => status.of(state, line, "ja", terms.hold, today) is :waiting)
+    _ = state.run_round(current, terms, Policy { may_top_up: true }, today)
+    for line in waiting {
+      expect status.of(state, line, "ja", terms.hold, today) is :away(_, _)
     }
   }
 }
