@@ -30,9 +30,8 @@
 - Likeness ignores case, placeholders and the punctuation around words, but only the very same text
   is 100% alike. Of equal matches, the one that was ordered last is used.
 - Work that's still away earns no discount for a later order. An outdated translation does.
-- Only a real run of `order` records that a line changed, so until then `status` can show a line as
-  waiting that the run will hold. Days are counted in UTC. A new line hasn't changed, so it isn't
-  held back.
+- Only a real run of `order` records that a line changed. Until then, `status` counts the change as
+  today's. Days are counted in UTC. A new line hasn't changed, so it isn't held back.
 - `order` counts a line as held back if it's changing often and, after the run, some language has it
   neither away nor translated. A held line's wording is still sent for another line that has it.
 - A cancellation goes at once. A reinstatement waits for a held line, but not for the minimum.

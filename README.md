@@ -58,8 +58,8 @@ Proved:
   forgets an item. A run's orders hold just the items that it adds to the ledger.
 - **Ordering everything.** After a run, each line that has words and isn't held back is translated
   or away in every language of every vendor, or is in a batch that's below its vendor's minimum. No
-  other line is ordered. A line is held exactly when enough of its recorded changes are recent.
-  Recording those changes is only tested.
+  other line is ordered. A line is held exactly when enough of its changes are recent, counting one
+  that's still to be recorded. Recording them is only tested.
 - **Finished lines.** A line with words is finished exactly when there's a returned translation of
   its current text and context in that language. A translation is filed only under the wording that
   came back beside it, and is never lost, except to a later one.

@@ -19,18 +19,20 @@ pub fn History.observe(edit self, current: [Line], today: Date) {
   }
 }
 
-pub fn History.is_changing_often(self, id: Str, hold: Hold, today: Date) -> Bool {
+// A change that's still to be recorded counts as today's, so that `status` foresees `order`.
+pub fn History.is_changing_often(self, line: Line, hold: Hold, today: Date) -> Bool {
   claim result
-    == (@by_id.get(id) is some(edits)
+    == (@by_id.get(line.id) is some(edits)
       and edits.dates.count(date => -hold.days < time.days_between(date, today) < hold.days)
-        >= hold.changes)
+        >= if edits.latest == line.wording { hold.changes } else { hold.changes - 1 })
 
   // A line that's left alone is released, even if a wrong clock dated a change far in the future.
-  claim if result {
-    @by_id.get(id) is some(edits)
-      and any date in edits.dates { -hold.days < time.days_between(date, today) < hold.days }
+  claim if result and @by_id.get(line.id) is some(edits) and edits.latest == line.wording {
+    any date in edits.dates { -hold.days < time.days_between(date, today) < hold.days }
   }
 
-  edits = @by_id.get(id) else return false
-  edits.dates.count(date => time.days_between(date, today).abs() < hold.days) >= hold.changes
+  edits = @by_id.get(line.id) else return false
+  recorded = edits.dates.count(date => time.days_between(date, today).abs() < hold.days)
+  unrecorded = if edits.latest == line.wording { 0 } else { 1 }
+  recorded + unrecorded >= hold.changes
 }

@@ -4,12 +4,13 @@ fn day(number: Int) -> Date {
 
 // Each run is a day, and the line's text on that day.
 fn is_held(runs: [(Int, Str)], today: Int) -> Bool {
-  var history = History {}
+  var history = History {}, line = Line { id: "a", wording: Wording("", "") }
   for (number, text) in runs {
-    history.observe([Line { id: "a", wording: Wording(text, "") }], day(number))
+    line.wording = Wording(text, "")
+    history.observe([line], day(number))
   }
 
-  history.is_changing_often("a", Hold { changes: 2, days: 7 }, day(today))
+  history.is_changing_often(line, Hold { changes: 2, days: 7 }, day(today))
 }
 
 test "a line that's new, or has changed once, isn't held" {

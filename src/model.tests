@@ -133,7 +133,9 @@ pub fn Model.begin(edit self, step: Step) {
 }
 
 fn Model.is_restless(self, id: Id) -> Bool {
-  @changes.count(((changed, day)) => changed == id and @day - day < @lineup.days) >= @lineup.changes
+  var recent = @changes.count(((changed, day)) => changed == id and @day - day < @lineup.days)
+  if @last_seen.get(id) is some(seen) and seen != @game[id] { recent += 1 }
+  recent >= @lineup.changes
 }
 
 fn Model.find(self, language: Language, draft: Draft) -> Int? {

@@ -33,7 +33,7 @@ pub fn of(state: Studio, line: Line, language: Str, hold: Hold, today: Date) -> 
   }
 
   if not studio.has_words(line) { return :finished(line.wording.text) }
-  if state.history.is_changing_often(line.id, hold, today) { :held } else { :waiting }
+  if state.history.is_changing_often(line, hold, today) { :held } else { :waiting }
 }
 
 pub data LineStatus { id: Text, status: Status }

@@ -114,7 +114,7 @@ pub fn Studio.run_round(
 }
 
 spec fn is_ready(line: Line, history: History, hold: Hold, policy: Policy, today: Date) -> Bool {
-  has_words(line) and not (policy.holds_back and history.is_changing_often(line.id, hold, today))
+  has_words(line) and not (policy.holds_back and history.is_changing_often(line, hold, today))
 }
 
 // The job is away or translated, or it's in a batch that waits.
@@ -198,7 +198,7 @@ fn ready_and_held(
   var ready = List<Line>(), held = List<Line>()
   for line in current {
     if not has_words(line) { continue }
-    if policy.holds_back and history.is_changing_often(line.id, hold, today) {
+    if policy.holds_back and history.is_changing_often(line, hold, today) {
       held.push(line)
     } else {
       ready.push(line)
