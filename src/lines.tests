@@ -3,6 +3,17 @@ test "a sheet from a Swedish spreadsheet is read, whatever else it has" {
   expect parse(sheet) == [Line { id: "gate", wording: Wording("Stanna, du!", "Vakt") }]
 }
 
+test "the name of another column, or a blank line, doesn't hide the separator" {
+  sheet = each(
+    "id;text;context;Anteckning (vem, när, var, hur)\na;Hej;Mor;",
+    "id;text;context;\"vem, när, var, hur\"\na;Hej;Mor;",
+    "\"Skriven\nav\";id;text;context\nÅsa;a;Hej;Mor",
+    "id,text,context,\"a\tb\"\na,Hej,Mor,",
+    "\u{feff}\nid;text;context\na;Hej;Mor",
+  )
+  expect parse(sheet) == [Line { id: "a", wording: Wording("Hej", "Mor") }]
+}
+
 test "how a letter or a line break is stored isn't part of the wording" {
   expect Wording("Ga\u{30a}\r\nnu", "o\u{308}") == Wording { text: "Gå\nnu", context: "ö" }
   expect Wording("Gå", "") != Wording("gå", "")
