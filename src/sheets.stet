@@ -10,9 +10,10 @@ pub MissingColumn is Shown {
 // Returns each record with the row number that a spreadsheet shows for it. A missing column is a
 // failure even if there are no rows, so an empty file can't pass for a game with no text.
 pub fn read<T: csv.Csv + Owned>(sheet: Str) -> List<(Int, T)> {
-  var reader = csv.named_reader(sheet, separator_of(sheet))
-  reader.rename_columns(name => name.trim().lower_ascii())
-  for name in csv.column_names<T>() {
+  columns = csv.column_names<T>()
+  var reader = csv.named_reader(sheet, separator_of(sheet, columns))
+  reader.rename_columns(column_name)
+  for name in columns {
     if not reader.names.has(name) { fail MissingColumn { name } }
   }
 
@@ -25,10 +26,22 @@ pub fn read<T: csv.Csv + Owned>(sheet: Str) -> List<(Int, T)> {
   rows
 }
 
-// Only the header is consulted, since punctuation in dialogue can fool `csv.guess_separator`.
-fn separator_of(sheet: Str) -> csv.Separator {
-  (header, _) = sheet.trim_start().cut('\n')
-  if header.has('\t') { '\t' } else if header.count(";") > header.count(",") { ';' } else { ',' }
+fn column_name(heading: Str) -> Text { heading.trim().lower_ascii() }
+
+// A tab wins a tie, since trimming a name would otherwise hide the tabs around it.
+const separators: List<csv.Separator> = ['\t', ',', ';']
+
+// Returns the one that finds the most of these columns in the header. Counting signs, as
+// `csv.guess_separator` does, is fooled by the punctuation in dialogue and in other columns' names.
+fn separator_of(sheet: Str, columns: [Text]) -> csv.Separator {
+  separators.max_by(separator => columns_found(sheet, separator, columns))
+    else panic("there are separators")
+}
+
+fn columns_found(sheet: Str, separator: csv.Separator, columns: [Text]) -> Int {
+  var reader = csv.reader(sheet, separator)
+  _ = reader.next() catch _ { return 0 }  // Quotes are out of place under the wrong separator.
+  columns.count(name => reader.row.any(heading => column_name(heading) == name))
 }
 
 // Writes a sheet for people to open. A cell that a spreadsheet would run as a formula, such as the

@@ -2,7 +2,6 @@ data Sample { id: Text, text: Text }
 Sample is csv.Csv
 
 const pieces: List<Text> = [",", ";", "\t", "\n", "\r\n", "\"", " ", "å"]
-const separators: List<csv.Separator> = [',', ';', '\t']
 
 test "a sheet is read whatever its separator, and whatever another column has in it" (
   choices: List<u8>,
@@ -11,9 +10,14 @@ test "a sheet is read whatever its separator, and whatever another column has in
   jumble = choices.map(choice => pieces[Int(choice) % pieces.size]).join("")
   var rows: List<List<Text>> = [["id", "text"], ["a", jumble]]
   for edit row in rows { row.insert(Int(place) % 3, jumble) }
-  for separator in separators {
+  in_use: List<csv.Separator> = [',', ';', '\t']
+  for separator in in_use {
     var writer = csv.Writer.for_programs(separator)
     for row in rows { writer.write_row(row) }
     expect read<Sample>(writer.take_text()) == [(2, Sample { id: "a", text: jumble })]
   }
+}
+
+test "a column that's named with a comma, between tabs, isn't taken for the separator" {
+  expect read<Sample>("id\t,\ttext\na\t\tHej") == [(2, Sample { id: "a", text: "Hej" })]
 }
