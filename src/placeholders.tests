@@ -43,6 +43,11 @@ test "a translation may not lose, rename or add one" {
   expect check("Hej", "Hallo %s") == :extra("%s")
 }
 
+test "a translation may not lose a %s or %d that has a sign, an alignment or a size" {
+  placeholder = each("%+d", "%-10s", "%+.1f", "%ld")
+  expect check("Styrka {placeholder}", "Stärke") == :missing(placeholder)
+}
+
 test "a translation may not use a placeholder more often than its source does" {
   placeholder = each("%1$s", "%s", `{name}`, `{}`, "<br>")
   expect check("Hej {placeholder}", "Hallo {placeholder} {placeholder}") == :extra(placeholder)
