@@ -8,6 +8,12 @@ test "signs in ordinary prose aren't placeholders" {
   text = each(
     "50% skada",
     "50%ig",
+    "50%-skada",
+    "50 %-dryck",
+    "50%-os",
+    "%50lik",
+    "10%+dubbel",
+    "5%-10s",
     "100%%s",
     `{{namn}}`,
     `{ hej }`,
@@ -77,4 +83,12 @@ table Piece | text: Str    | is_placeholder: Bool {
 test "placeholders are found wherever they stand, and nothing else is" (line: List<Piece>) {
   found = split(line.map(piece => piece.text).join("")).placeholders
   expect found == line.filter(piece => piece.is_placeholder).map(piece => copy piece.text)
+}
+
+test "%s, %d and %f are found with any position, flags, width, precision and size" {
+  position = each("", "2$")
+  flags_and_width = each("", "8", "08", "+", "#", "+08", "-10", "-+5", "+-5")
+  precision = each("", ".2")
+  placeholder = "%{position}{flags_and_width}{precision}{each("s", "d", "f", "ld", "lld", "lf")}"
+  expect split("Få {placeholder}p") == Parts { prose: "Få  p", placeholders: [placeholder] }
 }
