@@ -47,7 +47,7 @@
   a power cut undoes its move, or if a run stops while moving it to an outbox on another disk.
 - `order` stops if ledger.json is missing, or if a new file's name is already taken in the outbox.
 - Every command but `init` stops if ledger.json has an item twice, or a translation whose
-  placeholders are wrong. It says which, and the file has to be mended or restored by hand. So a
-  release that changes what counts as a placeholder has to deal with the translations already kept.
+  placeholders are wrong. It says which, and the file has to be mended or restored by hand. That
+  includes a translation that was kept by a release that knew fewer kinds of placeholder.
 - Runs take turns by ledger.lock, which belongs to the user who made it. Between runs it can be
   removed, so that another user can take over the folder.

@@ -45,8 +45,8 @@ The first band that fits applies. Likeness is the share of the longer line's wor
 edit, and the sheet shows the earlier translation beside the line.
 
 Placeholders are `{name}` (with no spaces), tags such as `<b>` and `</b>`, and `%s`, `%d` and `%f`,
-also as `%1$s` or `%.2f`. A translation has to have each one as often as its source does, and no
-others. Unnumbered ones such as `%s` have to stay in order.
+also as `%1$s`, `%.2f`, `%+d`, `%-10s` or `%ld`. A translation has to have each one as often as its
+source does, and no others. Unnumbered ones such as `%s` have to stay in order.
 
 ## What's proved, and what's only tested
 

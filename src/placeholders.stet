@@ -8,9 +8,10 @@ pub fn split(text: Str) -> Parts {
   var parts = Parts { prose: "", placeholders: [] }, copied = 0, at = 0
   while at < text.size {
     rest = text.bytes[at..]
+    follows_digit = at > 0 and text.bytes[at - 1].is_digit()
     if rest.starts_with("\{\{") or rest.starts_with("%%") {
       at += 2  // A doubled sign stands for the sign itself.
-    } else if leading_size(rest) is some(size) {
+    } else if leading_size(rest, follows_digit) is some(size) {
       parts.prose.add("{text[copied..at]} ")
       parts.placeholders.push(text[at..at + size])
       at += size
@@ -27,10 +28,11 @@ pub fn split(text: Str) -> Parts {
 const openers = ascii_set("\{<%")
 const name_enders = ascii_set("\{} \t\n")
 const tag_enders = ascii_set("<>\n")
-const format_options = ascii_set("0123456789$.")
+const format_options = ascii_set("0123456789$.+-#")
+const flags = ascii_set("+-#")
 
 // Returns the size of the placeholder that `rest` starts with, if it starts with one.
-fn leading_size(rest: [u8]) -> Int? {
+fn leading_size(rest: [u8], follows_digit: Bool) -> Int? {
   opener = try rest.first()
   inside = rest[1..]
   match opener {
@@ -44,11 +46,18 @@ fn leading_size(rest: [u8]) -> Int? {
       if initial.is_letter() and inside[end] == '>' { end + 2 } else { none }
     }
     '%' => {
-      end = inside.skip(0, format_options)
+      options = inside[..inside.skip(0, format_options)]
+      if is_percentage(options, follows_digit) { return none }
+      end = inside.skip(options.size, "l")
       if (try inside.get(end)) is 's' | 'd' | 'f' { end + 2 } else { none }
     }
     else => none
   }
+}
+
+// Tells the prose in "10%+dubbel" or "50 %-skada" from a flag. printf's "-" goes with a width.
+fn is_percentage(options: [u8], follows_digit: Bool) -> Bool {
+  options.ends_with("-") or (follows_digit and options.find_in(flags) is not none)
 }
 
 pub type Mismatch = missing(Text) | extra(Text) | reordered
