@@ -26,6 +26,12 @@ test "a row can be sent again or corrected, and a blank one erases nothing" {
   expect verdicts_on(rows) == [:accepted, :blank, :unchanged, :corrected]
 }
 
+test "a cell with only invisible characters is blank, and erases nothing" {
+  invisible = each("\u{200b}", "\u{feff}", " \u{200f} ", "\u{ad}\u{2060}")
+  rows = [invisible, "Hallo %s", invisible].map(translation => "1;Hej %s;Mor;{translation}")
+  expect verdicts_on(rows) == [:blank, :accepted, :blank]
+}
+
 test "a translation of wording that has left the game is outdated" {
   expect verdicts_on(["1;Hej %s;Mor;Hallo %s"], is_in_game: false) == [:outdated]
 }
