@@ -39,6 +39,7 @@
 - Each language has one vendor, and a lower-case code. A new code is a new language.
 - A returned row needs `item`, `text`, `context` and `translation`. A blank or refused row changes
   nothing. A translation of a canceled item is kept. The last one received replaces an earlier one.
+  A cell with only spaces and invisible characters is blank.
 - If one of the files given to `receive` can't be read, nothing is kept from any of them.
 - CSV that comes in may have commas, semicolons or tabs. In a vendor's sheet, a cell that a
   spreadsheet would run or convert, such as "- Hej", gets a ' before it, which `receive` takes off.

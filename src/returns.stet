@@ -31,7 +31,7 @@ pub fn receive(edit ordered: Ledger, sheet: Str, in_game: Set<Wording>) -> List<
 
 fn receive_row(edit ordered: Ledger, row: Row, in_game: Set<Wording>) -> Verdict {
   translation = lines.normalize(csv.unescape_formula(row.translation))
-  if unicode.trim(translation).is_empty() { return :blank }
+  if looks_blank(translation) { return :blank }
 
   number = row.item.trim().to_int() else fail Refusal.unknown_item
   wording = Wording(csv.unescape_formula(row.text), csv.unescape_formula(row.context))
@@ -41,4 +41,8 @@ fn receive_row(edit ordered: Ledger, row: Row, in_game: Set<Wording>) -> Verdict
     :returned(_) => :corrected
     :away | :canceled => :accepted
   }
+}
+
+fn looks_blank(cell: Str) -> Bool {
+  cell.chars.all(c => c.is_space() or unicode.is_default_ignorable(c))
 }
