@@ -28,3 +28,7 @@ test "a wrong or misspelled setting is named" {
   expect complaint(": 50}", ": 101}").contains("vendors[1].discounts.close")
   expect complaint("discounts", "discount").contains("discount")
 }
+
+test "a name that's too long for a file is refused" {
+  expect complaint(each("kotoba", "pt-br"), "a".repeat(300)).contains("too long")
+}
