@@ -128,6 +128,19 @@ test "each vendor waits for its own minimum, and is told to cancel just its own 
   })
 }
 
+test "a vendor's or a language's name of any length works, or is refused before it's saved" {
+  size = each(100, 200, 201, 240, 241, 255, 256)
+  in_studio(() => {
+    name = "\"{"a".repeat(size)}\""
+    write_file("settings.json", settings.replace(each(`"nordord"`, `"de"`), name))
+    outcome = run_command("order")
+    write_file("settings.json", settings)
+    _ = output_of("order")
+    expect outcome.exit_code == 0
+      or (size > 200 and outcome.stderr.starts_with("batches: settings.json: "))
+  })
+}
+
 test "a dry run changes nothing" {
   in_studio(() => {
     before = contents_of("ledger.json")
