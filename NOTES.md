@@ -37,6 +37,7 @@
 - A cancellation goes at once. A reinstatement waits for a held line, but not for the minimum.
 - Dropping a language from settings.json doesn't cancel what's away, but nothing is reinstated in it.
 - Each language has one vendor, and a lower-case code. A new code is a new language.
+- A language's code or a vendor's name can have up to 200 bytes.
 - A returned row needs `item`, `text`, `context` and `translation`. A blank or refused row changes
   nothing. A translation of a canceled item is kept. The last one received replaces an earlier one.
   A cell with only spaces and invisible characters is blank.

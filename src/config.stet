@@ -3,15 +3,19 @@ import json { Json }
 import unicode
 import ./pricing { Discounts, Money, Rate }
 
+// A file's whole name can have 255 bytes. An order that could never be written would stop every
+// run.
+pub type NamePart = Text where it.size <= 200, "is too long for a file's name"
+
 // A code has only one spelling, or a change from pt-br to pt_BR would order the whole game again.
-pub type Language = Text where is_language(it), "must be a lower-case code, such as de or pt-br"
+pub type Language = NamePart where is_language(it), "must be a lower-case code, such as de or pt-br"
 
 fn is_language(code: Str) -> Bool {
   not code.is_empty() and code.bytes.all(c => c is 'a'..='z' | '0'..='9' | '-')
 }
 
 // It names a folder in the outbox.
-pub type VendorName = Text where is_vendor_name(it), "must be letters, digits and hyphens"
+pub type VendorName = NamePart where is_vendor_name(it), "must be letters, digits and hyphens"
 
 fn is_vendor_name(name: Str) -> Bool {
   not name.is_empty() and name.chars.all(c => unicode.is_letter(c) or c is '0'..='9' | '-')
