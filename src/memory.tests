@@ -20,6 +20,15 @@ test "the latest of equally good matches is chosen" {
   expect memory.best_match("a b c f")?.earlier.translation == "2"
 }
 
+// Comparing every pair would take far longer than a test may run.
+test "lines that were made from one pattern are matched quickly" {
+  pattern = "Du har hittat ett NAME"
+  memory = memory_of(List.filled_by(100_000, at => pattern.replace("NAME", "gammalt{at}")))
+  for at in 0..100_000 {
+    expect memory.best_match(pattern.replace("NAME", "nytt{at}"))?.earlier.translation == "99999"
+  }
+}
+
 // Lines are a few edits away from one sentence, so that they often match.
 type Word = ja | nej | kanske
 type Edit = add(at: u8, word: Word) | drop(at: u8) | put(at: u8, word: Word)
