@@ -48,44 +48,47 @@ pub fn Memory.best_match(self, text: Str) -> Match? {
   }
 
   line: List<Int> = words.of(text).map(word => @word_numbers.get(word) else unknown_word)
-  var best: Match? = none, needed = lowest_match
-  for position in @candidates(line) {
-    entry = @entries[position]
-    if 100 * min(line.size, entry.words.size) < needed * max(line.size, entry.words.size) {
-      continue  // Their lengths alone are too far apart.
-    }
+  var best = Candidate { position: @entries.size, likeness: lowest_match }  // Any match beats this.
+  var compared = Set<Size>()
+  for lacking, word in line.sorted_by(word => @count_entries_with(word)) {
+    if word == unknown_word { continue }
 
-    likeness = likeness_of(line, entry.words)
-    if likeness >= needed {
-      best = Match { earlier: entry.pair, likeness }
-      needed = likeness + 1
+    // An entry that hasn't come up yet lacks all of the rarer words, which limits its likeness.
+    ceiling = likeness_for(line.size - lacking, line.size)
+    for position in @entries_with_word[word] {
+      if not best.is_beaten_by(position, ceiling) { break }
+
+      other = @entries[position].words
+      by_length = likeness_for(min(line.size, other.size), max(line.size, other.size))
+      if not best.is_beaten_by(position, by_length) or not compared.add(position) { continue }
+
+      likeness = likeness_of(line, other)
+      if best.is_beaten_by(position, likeness) { best = Candidate { position, likeness } }
     }
   }
 
-  best
+  Match { earlier: (try @entries.get(best.position)).pair, likeness: best.likeness }
 }
 
-// A match can lack only so many of the line's words, so it has at least one of any more than that.
-// Taking the rarest ones leaves the fewest entries to compare.
-fn Memory.candidates(self, line: [Int]) -> List<Size> {
-  most_lacking = line.size * (100 - lowest_match) / 100
-  rarest_first =
-    line.sorted_by(word => if word == unknown_word { 0 } else { @entries_with_word[word].size })
-  var found = List<Size>()
-  for word in rarest_first.first_items(most_lacking + 1) {
-    if word != unknown_word { found.extend(@entries_with_word[word]) }
-  }
+type Candidate { position: Size, likeness: Percent }
 
-  found.sort()
-  found.dedup()
-  found
+fn Candidate.is_beaten_by(self, position: Size, likeness: Percent) -> Bool {
+  likeness > @likeness or (likeness == @likeness and position < @position)
 }
 
-// The share of the longer line's words that need no edit. Only the very same text is 100% alike, so
-// a change of case or punctuation makes it 99%.
+fn Memory.count_entries_with(self, word: Int) -> Int {
+  if word == unknown_word { 0 } else { @entries_with_word[word].size }
+}
+
+// The share of the longer line's words that need no edit.
 fn likeness_of(a: [Int], b: [Int]) -> Percent {
   longer = max(a.size, b.size)
-  min(100 * (longer - edit_distance(a, b)) / longer, 99)
+  likeness_for(longer - edit_distance(a, b), longer)
+}
+
+// Only the very same text is 100% alike, so a change of case or punctuation makes it 99%.
+fn likeness_for(kept_words: Int, all_words: Int) -> Percent {
+  min(100 * kept_words / all_words, 99)
 }
 
 // The fewest words to add, drop or replace to turn one line into the other.

@@ -22,10 +22,15 @@ test "the latest of equally good matches is chosen" {
 
 // Comparing every pair would take far longer than a test may run.
 test "lines that were made from one pattern are matched quickly" {
-  pattern = "Du har hittat ett NAME"
-  memory = memory_of(List.filled_by(100_000, at => pattern.replace("NAME", "gammalt{at}")))
-  for at in 0..100_000 {
-    expect memory.best_match(pattern.replace("NAME", "nytt{at}"))?.earlier.translation == "99999"
+  pattern = each(
+    "Du har hittat ett NAME",
+    "NAME har lämnat gruppen",
+    "Ge NAME till smeden och hämta NAME i morgon",
+    `Tala med {NAME}`,
+  )
+  memory = memory_of(List.filled_by(40_000, at => pattern.replace("NAME", "gammalt{at}")))
+  for at in 0..40_000 {
+    expect memory.best_match(pattern.replace("NAME", "nytt{at}"))?.earlier.translation == "39999"
   }
 }
 
