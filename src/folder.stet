@@ -71,6 +71,9 @@ pub fn change<T, E>(action: fn(edit Studio) -> T fails E) -> (T, List<Address>) 
   // Nothing that reaches the outbox can be written again.
   claim before move_to_outbox(_) { last save(saved) returned _ and saved.unwritten.is_empty() }
 
+  // A change that makes no documents, as `receive` does, is saved too.
+  claim if succeeds { save returned _ }
+
   // What's reported as written was written.
   claim if succeeds {
     every address in result.1 { move_to_outbox(address) returned _ }

@@ -1,7 +1,7 @@
 // Checks an order sheet that a vendor has filled in.
 import csv
 import unicode
-import ./ledger { Ledger, Refusal }
+import ./ledger { Item, Ledger, Refusal }
 import ./lines { Wording }
 import ./sheets
 
@@ -30,6 +30,19 @@ pub fn receive(edit ordered: Ledger, sheet: Str, in_game: Set<Wording>) -> List<
 }
 
 fn receive_row(edit ordered: Ledger, row: Row, in_game: Set<Wording>) -> Verdict {
+  // A row changes only the item that it names, and only if it came back with that item's wording.
+  claim ordered.items.size == old ordered.items.size
+  claim every at in 0..ordered.items.size {
+    ordered.items[at] == (old ordered.items)[at] or is_filed_at(row, ordered.items, at)
+  }
+
+  // The verdict says truthfully whether the translation was kept.
+  claim if succeeds and result is not :blank {
+    any at in 0..ordered.items.size { is_filed_at(row, ordered.items, at) }
+  } else {
+    ordered.items == old ordered.items
+  }
+
   translation = lines.normalize(csv.unescape_formula(row.translation))
   if looks_blank(translation) { return :blank }
 
@@ -42,6 +55,16 @@ fn receive_row(edit ordered: Ledger, row: Row, in_game: Set<Wording>) -> Verdict
     :away | :canceled => :accepted
   }
 }
+
+spec fn is_filed_at(row: Row, items: [Item], at: Int) -> Bool {
+  row.item.trim().to_int() == at + 1
+    and items.get(at) is some(item)
+    and item.job.wording.text == as_read(row.text)
+    and item.job.wording.context == as_read(row.context)
+    and item.progress == :returned(as_read(row.translation))
+}
+
+spec fn as_read(cell: Str) -> Text { lines.normalize(csv.unescape_formula(cell)) }
 
 fn looks_blank(cell: Str) -> Bool {
   cell.chars.all(c => c.is_space() or unicode.is_default_ignorable(c))
