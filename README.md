@@ -55,7 +55,8 @@ notices that are then laid out as files. They say nothing of a run that panics o
 
 Proved:
 - **Ordering once.** The ledger never has a text and context twice for one language, and never
-  forgets an item. A run's orders hold just the items that it adds to the ledger.
+  forgets an item. A run's orders hold just the items that it adds to the ledger, and each order's
+  files are queued to be written.
 - **Ordering everything.** After a run, each line that has words and isn't held back is translated
   or away in every language of every vendor, or is in a batch that's below its vendor's minimum. No
   other line is ordered. A line is held exactly when enough of its changes are recent, counting one

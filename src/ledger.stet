@@ -33,7 +33,7 @@ pub type Ledger { pub readonly items: List<Item> = [], positions: Map<Job, Size>
   claim every at in 0..@items.size { @positions.get(@items[at].job) == at }
   claim every job, at in @positions { at < @items.size and @items[at].job == job }
 
-spec fn remembers(before: [Item], after: [Item]) -> Bool {
+pub spec fn remembers(before: [Item], after: [Item]) -> Bool {
   before.size <= after.size and every at in 0..before.size {
     after[at] == Item { ..before[at], progress: after[at].progress }
       and (before[at].progress is not :returned(_) or after[at].progress is :returned(_))

@@ -78,6 +78,12 @@ pub fn Studio.run_round(
     keep_to_terms(result.orders, result.too_small, settings.vendors, policy.may_top_up)
   }
 
+  // No item is forgotten or reworded, and no translation is lost.
+  claim ledger.remembers(old @ledger.items, @ledger.items)
+
+  // Nothing counts as away without its order's files being owed to the vendor.
+  claim if succeeds { are_owed(result.orders, @unwritten) }
+
   // Files that a crash left unwritten are still owed.
   claim (old @unwritten).is_prefix_of(@unwritten)
 
@@ -130,6 +136,12 @@ spec fn are_sent_as(orders: [Order], first: Int, items: [Item]) -> Bool {
   0 <= first <= items.size
     and orders.flat_map(order => order.batch.quotes.map(quote => quote.job))
       == items[first..].map(item => item.job)
+}
+
+spec fn are_owed(orders: [Order], unwritten: [Document]) -> Bool {
+  every order in orders {
+    every document in documents.for_order(order) { unwritten.has(document) }
+  }
 }
 
 // No order goes out below its vendor's minimum or with a top-up that wasn't asked for, and no batch
@@ -267,6 +279,7 @@ fn Studio.notify(edit self, action: Action, positions: [Size]) -> List<Notice> {
   proved require every at in positions { at < @ledger.items.size }
   claim identical(@ledger, old @ledger) and identical(@history, old @history)
   claim (old @unwritten).is_prefix_of(@unwritten)
+  claim every notice in result { @unwritten.has(documents.for_notice(notice, @ledger)) }
   claim every notice in result {
     notice.action == action and every at in notice.positions {
       positions.has(at) and @ledger.items[at].vendor == notice.vendor
@@ -310,6 +323,7 @@ fn Studio.place_orders(
   }
 
   claim if succeeds { are_sent_as(result.0, old @ledger.items.size, @ledger.items) }
+  claim if succeeds { are_owed(result.0, @unwritten) }
   claim if succeeds { keep_to_terms(result.0, result.1, vendors, may_top_up) }
   claim if succeeds {
     every vendor in vendors { is_served(vendor, ready, @ledger.items, result.1) }
