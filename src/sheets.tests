@@ -21,3 +21,9 @@ test "a sheet is read whatever its separator, and whatever another column has in
 test "a column that's named with a comma, between tabs, isn't taken for the separator" {
   expect read<Sample>("id\t,\ttext\na\t\tHej") == [(2, Sample { id: "a", text: "Hej" })]
 }
+
+test "a sound sheet with other columns is refused for the one that it lacks" {
+  quote = each("", "\"")
+  header = ["namn", each("pris", "text")].map(name => "{quote}{name}{quote}")
+  expect read<Sample>(header.join(each(",", ";", "\t"))) fails MissingColumn { name: "id" }
+}
