@@ -38,9 +38,10 @@ fn separator_of(sheet: Str, columns: [Text]) -> csv.Separator {
     else panic("there are separators")
 }
 
+// Returns -1 if the header can't be read, as a quoted one can't with the wrong separator.
 fn columns_found(sheet: Str, separator: csv.Separator, columns: [Text]) -> Int {
   var reader = csv.reader(sheet, separator)
-  _ = reader.next() catch _ { return 0 }  // Quotes are out of place under the wrong separator.
+  _ = reader.next() catch _ { return -1 }
   columns.count(name => reader.row.any(heading => column_name(heading) == name))
 }
 
