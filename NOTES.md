@@ -11,7 +11,23 @@
 - **Is a vendor's minimum money or words, and is it for each language?** It's taken as money, for
   one order, over all of that vendor's languages.
 - **Which placeholders does the game use?** It's taken to use `{name}`, `%s` and `<tag>`, as
-  README.md describes. ICU's nested plurals aren't understood.
+  README.md describes. ICU's nested plurals, `%i`, `%u`, `%x`, `{{name}}`, `{player name}` and
+  `<#ff0000>` aren't understood, so a translation can lose them. The typo "100%säker" has a `%s`.
+- **Do writers put stage directions in angle brackets?** `<suckar djupt>` is taken for a tag, so it
+  can't be translated, and a line with nothing else is exported in Swedish as finished. A list of
+  the game's tags would settle it.
+- **Should `receive` refuse more than wrong placeholders?** It accepts `</b>Nein<b>`, `%` for `%%`,
+  a spreadsheet's `#NAME?`, and French that was typed into the German sheet.
+- **Does a tag inside a word split it?** It does now, as `<br>` has to, so `<b>svärd</b>et` is
+  charged as two words. How do the vendors count it?
+- **Should a line that fits two bands get the cheaper one?** It gets the first, so if a vendor
+  discounts `close` but not `repeat`, a repeat of a close line costs the full rate.
+- **Should a large cancellation need confirming?** A lines.csv that was cut short between rows, or
+  in a row's last cell, looks like an edit, so `order` cancels the missing lines' work at once.
+- **Should sent files stay in the outbox?** They're the only sign that ledger.json is an old backup.
+  If they've been moved away, restoring one orders everything since then again.
+- **Do several people share the folder?** Only the user who made ledger.lock can use it. Locking the
+  folder would let others in, but on a network disk it wouldn't keep out another machine.
 
 ## Rules that must always hold
 1. The same text and context are never ordered twice for one language.
@@ -26,6 +42,7 @@
 - Every change of case, punctuation or spacing is a new wording. How "å" or a line break is stored
   isn't one, and nor is a new id. Lines with the same wording share one item and one translation.
 - A word is what stands between spaces and has a letter or a digit. Placeholders aren't words.
+- A % is prose in "50 %-skada", and where it follows a digit and has a flag, as in "10%+dubbel".
 - A line with no words, such as "...", is never ordered. It's finished, and exported as it is.
 - Likeness ignores case, placeholders and the punctuation around words, but only the very same text
   is 100% alike. Of equal matches, the one that was ordered last is used.
@@ -44,10 +61,12 @@
 - If one of the files given to `receive` can't be read, nothing is kept from any of them.
 - CSV that comes in may have commas, semicolons or tabs. In a vendor's sheet, a cell that a
   spreadsheet would run or convert, such as "- Hej", gets a ' before it, which `receive` takes off.
+- `order` or `receive` can exit with 2 after saving, if its files or its report can't be written.
 - After a crash or a failure, the next `order` or `receive` puts the rest of that run's files in the
   outbox, and none that were there already. One file can still come twice, under the same name, if
   a power cut undoes its move, or if a run stops while moving it to an outbox on another disk.
-- `order` stops if ledger.json is missing, or if a new file's name is already taken in the outbox.
+- `order` stops if ledger.json is missing, or if a new file's name is already taken in the outbox or
+  in ledger.pending.
 - Every command but `init` stops if ledger.json has an item twice, or a translation whose
   placeholders are wrong. It says which, and the file has to be mended or restored by hand. That
   includes a translation that was kept by a release that knew fewer kinds of placeholder.

@@ -96,4 +96,5 @@ memory and through the command line. They have two vendors with their own rates,
 minimums, languages that move, and translators who drop or repeat placeholders.
 
 With 100,000 lines in ten languages, a command takes 2 to 8 seconds and up to 1.8 GB of memory.
-Ordering after half of the lines were rewritten takes about 30 seconds.
+Ordering after half of the lines were rewritten takes about 30 seconds. A single line with tens of
+thousands of words or tags adds seconds of its own.
