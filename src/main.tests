@@ -1,6 +1,9 @@
 // These tests run the real main on a simulated machine.
+import json
 import server/scenarios { CommandResult, read_file, remove_file, run_command, write_file }
 import ./documents { Document }
+import ./history { History }
+import ./ledger { Item }
 import ./model { Model, Step }
 
 with scenarios
@@ -290,6 +293,55 @@ test "a ledger that was edited to break a rule stops every command, and is left 
       `ledger.json: "Ingen får gå in i staden efter mörkrets inbrott." is ordered twice for de`
     )
     expect contents_of("ledger.json") == doubled
+  })
+}
+
+data LedgerFile {
+  items: List<Item>,
+  history: History,
+  notices_sent: Int,
+  unwritten: List<Document>,
+}
+
+LedgerFile is json.Json
+
+// Puts translations in ledger.json by position, as a release that checked less would have.
+fn keep_unchecked(translations: [(Int, Text)]) {
+  var file = json.decode<LedgerFile>(contents_of("ledger.json"))
+  for (at, translation) in translations { file.items[at].progress = :returned(translation) }
+  write_file("ledger.json", json.encode(file))
+}
+
+test "a broken translation that was kept stops nothing, and isn't used until it's corrected" {
+  game = """
+    id,text,context
+    a,Styrka %+d,
+    b,Ingen får gå in i staden efter mörkrets inbrott.,
+    c,Ja,
+    d,Nej,
+    """
+  in_studio(() => {
+    write_file("lines.csv", game)
+    _ = output_of("order")
+    keep_unchecked([(0, "Stärke"), (1, "Niemand %s"), (2, "\u{200b}"), (3, "Nein")])
+    expect output_of("status")[1] == "de               1     3     0        0"
+    expect output_of("status de") == [
+      "a  away in order 1, as item 1: the translation is missing %+d",
+      "b  away in order 1, as item 2: the translation has an extra %s",
+      "c  away in order 1, as item 3: the translation is blank",
+    ]
+
+    // The old wording isn't canceled, and earns the new one no discount.
+    write_file("lines.csv", game.replace("staden", "byn"))
+    expect report_of("order") == ["Order 2 to nordord: 9 words, 13.50 SEK"]
+    expect output_of("export de") == ["id,text", "d,Nein"]
+    expect contents_of("ledger.json").contains(`"Stärke"`)
+
+    write_file("back.csv", "item,context,text,translation\n1,,Styrka %+d,Stärke")
+    expect run_command("receive back.csv").stdout.starts_with("back.csv: 1 refused\n")
+    write_file("back.csv", "item,context,text,translation\n1,,Styrka %+d,Stärke %+d")
+    expect output_of("receive back.csv") == ["back.csv: 1 corrected"]
+    expect output_of("export de") == ["id,text", "a,Stärke %+d", "d,Nein"]
   })
 }
 
