@@ -65,8 +65,8 @@ pub BadTranslation is Shown {
 
 // Returns the new item's position. An item that's read from a file may already have a translation.
 pub fn Ledger.add(edit self, item: Item) -> Size {
-  claim succeeds
-    == (keeps_placeholders(item) and not (old @items).any(earlier => earlier.job == item.job))
+  // No translation is a reason to refuse an item, so none can stop a ledger from loading.
+  claim succeeds == not (old @items).any(earlier => earlier.job == item.job)
   claim if succeeds { @items == old @items + [item] and result == old @items.size }
 
   if @positions.has(item.job) { fail AlreadyOrdered { job: item.job } }

@@ -602,7 +602,10 @@ fn expect_progress_as_in(plain: Model) {
     for id, _ in plain.game {
       match plain.status(id, language) {
         :finished(text) => exported.push("{id.name},{text}")
-        :away(order, item) => listed.push("{id.name} away in order {order}, as item {item}")
+        :away(order, item) => {
+          reason = plain.fault(id, language).map(fault => ": the translation {fault}") else ""
+          listed.push("{id.name} away in order {order}, as item {item}{reason}")
+        }
         :held => listed.push("{id.name} held")
         :waiting => listed.push("{id.name} waiting")
       }
@@ -630,6 +633,7 @@ test "a whole history of commands does just what the model says" (steps: Steps) 
       write_file("settings.json", plain.lineup.settings())
       rows = plain.game.map((id, draft) => "{id.name},{draft.text},{draft.context}\n")
       write_file("lines.csv", "id,text,context\n" + rows.join(""))
+      keep_unchecked(plain.keep_unchecked(step.unchecked))
       if step.policy is some(policy) {
         expect model.read_post(collect_post(policy)).sorted() == plain.order(policy).sorted()
       }

@@ -5,6 +5,7 @@ import csv
 import time { Date }
 import ./config
 import ./documents { Document }
+import ./ledger { Ledger }
 import ./lines { Line, Wording }
 import ./returns
 import ./status { Status }
@@ -88,11 +89,13 @@ fn rate_text(language: Language) -> Text {
   "{language.rate / 10_000}.{(language.rate % 10_000).zero_pad(4)}"
 }
 
-// Each step has several parts, so that short runs get far.
+// Each step has several parts, so that short runs get far. `unchecked` has translations that get
+// into the ledger whatever is wrong with them, as an earlier release may have let them.
 pub data Step {
   edits: Edits,
   lineup: Lineup?,
   days_later: Days,
+  unchecked: List<(u8, Care)>,
   policy: Policy?,
   returned: List<(u8, Care)>,
 }
@@ -100,8 +103,8 @@ pub data Step {
 pub type Edits = List<(Id, Draft?)> where it.size <= 3
 pub type Days = Int where 0 <= it <= 3
 
-// What a translator does with a line's placeholder.
-pub type Care = keeps | drops | doubles
+// What a translator does with a line's placeholder, or with the whole cell.
+pub type Care = keeps | drops | doubles | leaves_blank
 
 pub data Sent {
   vendor: Vendor,
@@ -112,6 +115,11 @@ pub data Sent {
   reuse: Text,
   is_canceled: Bool = false,
   translation: Text? = none,
+  fault: Text? = none,
+}
+
+fn Sent.sound_translation(self) -> Text? {
+  if @fault is none { @translation } else { none }
 }
 
 pub data Model {
@@ -200,7 +208,9 @@ fn Model.unordered(self, vendor: Vendor, language: Language, settled: [Draft]) -
     var best = 0, reuse = ""
     for item in @sent {
       alike = likeness(draft, item.draft)
-      if item.language == language and item.translation is some(text) and alike >= max(best, 75) {
+      if item.language == language
+          and item.sound_translation() is some(text)
+          and alike >= max(best, 75) {
         best = alike
         reuse = text
       }
@@ -237,8 +247,34 @@ fn priced(vendor: Vendor, batch: [Sent]) -> (List<Text>, Int) {
   (rows, cost)
 }
 
-// Returns the sheet that comes back, and whether it has a row to refuse. A translation has the day
-// in it, so that corrections show.
+// Returns a translation, and what's wrong with it. It has the day in it, so that corrections show.
+fn Sent.translated(self, care: Care, day: Int) -> (Text, Text?) {
+  text = "{@draft.name} in {@language.name} on day {day}"
+  placeholder = @draft.placeholder
+  match care {
+    :leaves_blank => ("\u{200b}", "is blank")
+    :drops if placeholder != "" => (text, "is missing {placeholder}")
+    :doubles if placeholder != "" => (text + placeholder.repeat(2), "has an extra {placeholder}")
+    else => (text + placeholder, none)
+  }
+}
+
+// Returns the translations to put straight into the ledger, each with its item's position.
+pub fn Model.keep_unchecked(edit self, choices: [(u8, Care)]) -> List<(Int, Text)> {
+  var kept = List<(Int, Text)>()
+  if @sent.is_empty() { return kept }
+
+  for (choice, care) in choices {
+    at = Int(choice) % @sent.size
+    (translation, fault) = @sent[at].translated(care, @day)
+    @sent[at] = Sent { ..@sent[at], translation, fault }
+    kept.push((at, translation))
+  }
+
+  kept
+}
+
+// Returns the sheet that comes back, and whether it has a row to refuse.
 pub fn Model.translate(edit self, choices: [(u8, Care)]) -> (Text, Bool) {
   var sheet = "item,text,context,translation\n", is_faulty = false
   if @sent.is_empty() { return (sheet, false) }
@@ -246,16 +282,11 @@ pub fn Model.translate(edit self, choices: [(u8, Care)]) -> (Text, Bool) {
   for (choice, care) in choices {
     at = Int(choice) % @sent.size
     edit item = @sent[at]
-    placeholders = item.draft.placeholder.repeat(match care {
-      :keeps => 1
-      :drops => 0
-      :doubles => 2
-    })
-
-    translation = "{item.draft.name} in {item.language.name} {placeholders} on day {@day}"
-    if placeholders == item.draft.placeholder {
+    (translation, fault) = item.translated(care, @day)
+    if fault is none {
       item.translation = translation
-    } else {
+      item.fault = none
+    } else if care is not :leaves_blank {
       is_faulty = true
     }
 
@@ -269,11 +300,17 @@ pub fn Model.status(self, id: Id, language: Language) -> Status {
   draft = @game[id]
   if draft.words == 0 { return :finished(draft.text) }
   if @find(language, draft) is some(at) {
-    if @sent[at].translation is some(text) { return :finished(text) }
-    if not @sent[at].is_canceled { return :away(@sent[at].order, at + 1) }
+    item = @sent[at]
+    if item.sound_translation() is some(text) { return :finished(text) }
+    if item.fault is not none or not item.is_canceled { return :away(item.order, at + 1) }
   }
 
   if @is_restless(id) { :held } else { :waiting }
+}
+
+// Says what's wrong with the translation that's kept for a line, if anything.
+pub fn Model.fault(self, id: Id, language: Language) -> Text? {
+  @sent[try @find(language, @game[id])].fault
 }
 
 // Counts the lines that are kept from a vendor just because they're changing.
@@ -324,6 +361,13 @@ fn Model.current(self) -> List<Line> {
   @game.map((id, draft) => Line { id: id.name, wording: Wording(draft.text, draft.context) })
 }
 
+fn reloaded_with(ordered: Ledger, translations: [(Int, Text)]) -> Ledger {
+  var items = copy ordered.items, reloaded = Ledger()
+  for (at, translation) in translations { items[at].progress = :returned(translation) }
+  for item in items { _ = reloaded.add(item) }
+  reloaded
+}
+
 test "the vendors are told, and the game gets, just what the model says" (steps: List<Step>) {
   var model = Model {}, state = Studio {}
   for step in steps {
@@ -331,6 +375,7 @@ test "the vendors are told, and the game gets, just what the model says" (steps:
     terms = config.parse(model.lineup.settings())
     today = model.today()
     current = model.current()
+    state.ledger = reloaded_with(state.ledger, model.keep_unchecked(step.unchecked))
     if step.policy is some(policy) {
       round = state.run_round(current, terms, policy, today)
       expect read_post(replace(edit state.unwritten, [])).sorted() == model.order(policy).sorted()
