@@ -34,9 +34,11 @@
 2. A translation of outdated wording never marks the current line finished.
 3. Each ordered word falls in exactly one price band.
 4. No order goes out below its vendor's minimum, and we never pay a top-up that we didn't ask for.
-5. A translation that has lost a placeholder never gets into the game.
+5. No translation that `receive` would refuse, such as one that has lost a placeholder, is exported,
+   whenever it was kept.
 6. Work that the game still needs is never canceled.
 7. A crash, or two runs at once, never loses an order or leaves one that isn't remembered.
+8. A kept translation is never lost, except to a later one.
 
 ## Other rules
 - Every change of case, punctuation or spacing is a new wording. How "å" or a line break is stored
@@ -67,8 +69,7 @@
   a power cut undoes its move, or if a run stops while moving it to an outbox on another disk.
 - `order` stops if ledger.json is missing, or if a new file's name is already taken in the outbox or
   in ledger.pending.
-- Every command but `init` stops if ledger.json has an item twice, or a translation whose
-  placeholders are wrong. It says which, and the file has to be mended or restored by hand. That
-  includes a translation that was kept by a release that knew fewer kinds of placeholder.
+- Every command but `init` stops if ledger.json has an item twice. It says which, and the file has
+  to be mended or restored by hand.
 - Runs take turns by ledger.lock, which belongs to the user who made it. Between runs it can be
   removed, so that another user can take over the folder.

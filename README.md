@@ -48,6 +48,11 @@ Placeholders are `{name}` (with no spaces), tags such as `<b>` and `</b>`, and `
 also as `%1$s`, `%.2f`, `%+d`, `%-10s` or `%ld`. A translation has to have each one as often as its
 source does, and no others. Unnumbered ones such as `%s` have to stay in order.
 
+An older ledger may have a translation that `receive` would now refuse, or take as blank. It stays
+there, but finishes no line and is never a match, and its item is neither canceled nor ordered again.
+`status` counts the line as away, and `status de` says why. To mend it, `receive` a sound row for
+that item.
+
 ## What's proved, and what's only tested
 
 The proofs are about what's in memory, from the lines and settings that were read to the orders and
@@ -62,16 +67,17 @@ Proved:
   other line is ordered. A line is held exactly when enough of its changes are recent, counting one
   that's still to be recorded. Recording them is only tested.
 - **Finished lines.** A line with words is finished exactly when there's a returned translation of
-  its current text and context in that language. A translation is filed only under the wording that
-  came back beside it, and is never lost, except to a later one.
+  its current text and context in that language, and it passes the checks that `receive` makes today.
+  If it doesn't, the line is away, and the search for matches isn't given it. A translation is filed
+  only under the wording that came back beside it, and is never lost, except to a later one.
 - **Bands and prices.** Each language and band has as many words in an order's estimate as in its
   lines, in one row. That row's price is its words times that language's own rate, less that band's
   discount, rounded half up. Counting a line's words and choosing its band are only tested.
 - **Minimums.** An order's total is its rows' prices or the vendor's minimum, whichever is more, and
   it has a top-up only if one was allowed.
 - **Placeholders.** A translation passes the check exactly when it has each placeholder as often as
-  its source does, no others, and the unnumbered ones in order. Every translation in the ledger has
-  passed. Finding the placeholders in a text is only tested.
+  its source does, no others, and the unnumbered ones in order. Every translation that finishes a
+  line has passed. Finding the placeholders in a text is only tested.
 - **Cancellations.** A run never cancels an item whose wording a current line has, even a held one,
   and it cancels every other item that's away. Each item that it cancels or reinstates is in a notice
   to the vendor who was sent it, and a notice lists nothing else.
@@ -80,7 +86,7 @@ Proved:
   dry run never calls it. Nothing else writes, except to start a new ledger.
 
 Checked each time that ledger.json is loaded, since it could have been edited: that nothing is
-ordered twice, and that each translation has its placeholders.
+ordered twice.
 
 Only tested:
 - Finding placeholders, counting words, putting "å" and line breaks in one form, and choosing a
@@ -93,7 +99,8 @@ Only tested:
 
 Generated histories of edits, orders and returns are also compared with a plain model, both in
 memory and through the command line. They have two vendors with their own rates, discounts and
-minimums, languages that move, and translators who drop or repeat placeholders.
+minimums, languages that move, careless translators, and broken translations that are already in the
+ledger.
 
 With 100,000 lines in ten languages, a command takes 2 to 8 seconds and up to 1.8 GB of memory.
 Ordering after half of the lines were rewritten takes about 30 seconds. A single line with tens of

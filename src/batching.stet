@@ -1,5 +1,6 @@
 // Gathers and prices the work that a vendor hasn't been sent, and orders it if there's enough.
 import ./config { Vendor }
+import ./faults
 import ./ledger { Item, Job, Ledger }
 import ./lines { Line, Wording }
 import ./memory { Match, Memory, Pair }
@@ -43,9 +44,14 @@ fn unordered(ordered: Ledger, ready: [Line], language: Str) -> List<Line> {
 
 // Translations of outdated wording are included, since they're the likeliest to be of use.
 fn memory_for(ordered: Ledger, language: Str) -> Memory {
+  // A translation that `receive` would refuse is never a match.
+  claim before Memory.new(offered) {
+    every pair in offered { faults.find(pair.text, pair.translation) is none }
+  }
+
   var pairs = List<Pair>()
   for item in ordered.items {
-    if item.job.language == language and item.progress is :returned(translation) {
+    if item.job.language == language and item.sound_translation() is some(translation) {
       pairs.push(Pair { text: item.job.wording.text, translation })
     }
   }

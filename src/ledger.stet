@@ -2,9 +2,8 @@
 //
 // A translation belongs to the wording that was sent, and never to a line's id. So when a line
 // changes there's nothing to invalidate: its new wording just isn't in the ledger yet.
-import system
+import ./faults { Fault }
 import ./lines { Line, Wording }
-import ./placeholders
 import ./pricing { Work }
 
 pub data Job { language: Text, wording: Wording }
@@ -12,6 +11,18 @@ pub type Progress = away | canceled | returned(translation: Text)
 
 // `line_id` is only there to help people find the line.
 pub data Item { job: Job, line_id: Text, vendor: Text, order: Int, work: Work, progress: Progress }
+
+// Says what's wrong with the translation that came back, if anything. Such an item still counts as
+// returned, so it's neither canceled nor ordered again.
+pub fn Item.fault(self) -> Fault? {
+  :returned(translation) = @progress else return none
+  faults.find(@job.wording.text, translation)
+}
+
+// Returns the translation that came back, if `receive` would accept it today.
+pub fn Item.sound_translation(self) -> Text? {
+  if @progress is :returned(translation) and @fault() is none { translation } else { none }
+}
 
 // Vendors know an item by its number, which counts from 1 through all orders.
 pub fn item_number(position: Size) -> Int { position + 1 }
@@ -21,9 +32,6 @@ pub type Ledger { pub readonly items: List<Item> = [], positions: Map<Job, Size>
   claim every a in 0..@items.size {
     every b in 0..a { @items[a].job != @items[b].job }
   }
-
-  // No translation has lost, gained or reordered a placeholder, however it got here.
-  claim every item in @items { keeps_placeholders(item) }
 
   // Nothing that was ordered is forgotten, reworded or moved to another order or band, and what has
   // come back stays back.
@@ -40,27 +48,12 @@ pub spec fn remembers(before: [Item], after: [Item]) -> Bool {
   }
 }
 
-spec fn keeps_placeholders(item: Item) -> Bool {
-  match item.progress {
-    :returned(translation) => placeholders.check(item.job.wording.text, translation) is none
-    :away | :canceled => true
-  }
-}
-
 pub fn Ledger.new() -> Ledger { Ledger {} }
 
 pub data AlreadyOrdered { job: Job }
 
 pub AlreadyOrdered is Shown {
   fn text(self) -> LogLine { "{@job.wording.text} is ordered twice for {@job.language}" }
-}
-
-pub data BadTranslation { number: Int, mismatch: placeholders.Mismatch }
-
-pub BadTranslation is Shown {
-  fn text(self) -> LogLine {
-    "item {@number}: {system.unquoted_line(@mismatch.message())}"
-  }
 }
 
 // Returns the new item's position. An item that's read from a file may already have a translation.
@@ -71,11 +64,6 @@ pub fn Ledger.add(edit self, item: Item) -> Size {
 
   if @positions.has(item.job) { fail AlreadyOrdered { job: item.job } }
   position = @items.size
-  if item.progress is :returned(translation)
-      and placeholders.check(item.job.wording.text, translation) is some(mismatch) {
-    fail BadTranslation { number: item_number(position), mismatch }
-  }
-
   @positions[item.job] = position
   @items.push(item)
   position
@@ -102,22 +90,21 @@ pub fn Ledger.translation(self, line: Line, language: Str) -> Text? {
     }
   }
 
-  // It has the placeholders of the line that it stands in for.
-  claim if result is some(translation) {
-    placeholders.check(line.wording.text, translation) is none
-  }
+  // `receive` would accept it today for the line that it stands in for, whenever it was kept.
+  claim if result is some(translation) { faults.find(line.wording.text, translation) is none }
 
-  // A translation of the current wording always finishes it.
+  // A sound translation of the current wording always finishes it.
   claim every item in @items {
     if item.job.wording == line.wording
         and item.job.language == language
-        and item.progress is :returned(translation) {
+        and item.progress is :returned(translation)
+        and faults.find(line.wording.text, translation) is none {
       result == translation
     }
   }
 
   position = try @find(Job { language, wording: line.wording })
-  if @items[position].progress is :returned(translation) { translation } else { none }
+  @items[position].sound_translation()
 }
 
 // Cancels what's away but no longer in the game, and returns those items' positions.
@@ -162,7 +149,7 @@ pub fn Ledger.reinstate(edit self, position: Size) {
   @items[position].progress = :away
 }
 
-pub type Refusal = unknown_item | other_wording | bad_placeholders(placeholders.Mismatch)
+pub type Refusal = unknown_item | other_wording | faulty(Fault)
 
 // Keeps a translation, even of a canceled item, and returns the progress that it replaces.
 // `wording` is what stood beside the translation in the vendor's file.
@@ -176,14 +163,12 @@ pub fn Ledger.accept(edit self, number: Int, wording: Wording, translation: Str)
   claim succeeds
     == (1 <= number <= @items.size
       and @items[number - 1].job.wording == wording
-      and placeholders.check(wording.text, translation) is none)
+      and faults.find(wording.text, translation) is none)
 
   if not (1 <= number <= @items.size) { fail Refusal.unknown_item }
   edit item = @items[number - 1]
   if item.job.wording != wording { fail Refusal.other_wording }
-  if placeholders.check(wording.text, translation) is some(mismatch) {
-    fail Refusal.bad_placeholders(mismatch)
-  }
+  if faults.find(wording.text, translation) is some(fault) { fail Refusal.faulty(fault) }
 
   replace(edit item.progress, :returned(translation))
 }

@@ -44,7 +44,7 @@ test "a wrong number, wording or placeholder is refused" {
   var ledger = ledger_with(line)
   expect ledger.accept(each(Int.min_value(), 0, 2), line.wording, "Hallo %s") fails :unknown_item
   expect ledger.accept(1, Wording("Hej då %s", ""), "Tschüss %s") fails :other_wording
-  expect ledger.accept(1, line.wording, "Hallo") fails :bad_placeholders(:missing("%s"))
+  expect ledger.accept(1, line.wording, "Hallo") fails :faulty(:bad_placeholders(:missing("%s")))
 }
 
 test "an item is canceled once, until it's reinstated" {
@@ -55,13 +55,14 @@ test "an item is canceled once, until it's reinstated" {
   expect ledger.cancel_unneeded([]) == [0]
 }
 
-test "an item that already has a translation is checked as a returned one is" {
+test "an item that already has a translation keeps it, but only a sound one finishes its line" {
   line = line_of("Hej %s")
   var ledger = Ledger()
-  expect ledger.add(Item { ..item_for(line), progress: :returned("Hallo") }) fails BadTranslation {
-    number: 1,
-    mismatch: :missing("%s"),
-  }
-
-  expect ledger.add(Item { ..item_for(line), progress: :returned("Hallo %s") }) == 0
+  expect ledger.add(Item { ..item_for(line), progress: :returned("Hallo") }) == 0
+  expect ledger.add(Item { ..item_for(line, "fr"), progress: :returned("Salut %s") }) == 1
+  expect ledger.cancel_unneeded([]).is_empty()
+  expect ledger.items[0].fault() == :bad_placeholders(:missing("%s"))
+  expect ledger.translation(line, "de") is none
+  expect ledger.translation(line, "fr") == "Salut %s"
+  expect ledger.accept(1, line.wording, "Hallo %s") == :returned("Hallo")
 }

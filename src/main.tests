@@ -281,11 +281,6 @@ test "a ledger that was edited to break a rule stops every command, and is left 
     _ = output_of("receive back.csv")
     sound = contents_of("ledger.json")
 
-    damaged = sound.replace(`daheim, {name}`, "daheim")
-    write_file("ledger.json", damaged)
-    expect run_command(command) == refusal(`ledger.json: item 2: the translation is missing {name}`)
-    expect contents_of("ledger.json") == damaged
-
     gate = `"Ingen får gå in i staden efter mörkrets inbrott.","context":"Vakt"`
     doubled = sound.replace(`"Välkommen hem, {name}!","context":"Mor"`, gate)
     write_file("ledger.json", doubled)
@@ -602,8 +597,8 @@ fn expect_progress_as_in(plain: Model) {
     for id, _ in plain.game {
       match plain.status(id, language) {
         :finished(text) => exported.push("{id.name},{text}")
-        :away(order, item) => {
-          reason = plain.fault(id, language).map(fault => ": the translation {fault}") else ""
+        :away(order, item, fault) => {
+          reason = fault.map(found => ": {found.message()}") else ""
           listed.push("{id.name} away in order {order}, as item {item}{reason}")
         }
         :held => listed.push("{id.name} held")

@@ -5,6 +5,7 @@ import csv
 import time { Date }
 import ./config
 import ./documents { Document }
+import ./faults { Fault }
 import ./ledger { Ledger }
 import ./lines { Line, Wording }
 import ./returns
@@ -115,7 +116,7 @@ pub data Sent {
   reuse: Text,
   is_canceled: Bool = false,
   translation: Text? = none,
-  fault: Text? = none,
+  fault: Fault? = none,
 }
 
 fn Sent.sound_translation(self) -> Text? {
@@ -248,13 +249,14 @@ fn priced(vendor: Vendor, batch: [Sent]) -> (List<Text>, Int) {
 }
 
 // Returns a translation, and what's wrong with it. It has the day in it, so that corrections show.
-fn Sent.translated(self, care: Care, day: Int) -> (Text, Text?) {
+fn Sent.translated(self, care: Care, day: Int) -> (Text, Fault?) {
   text = "{@draft.name} in {@language.name} on day {day}"
   placeholder = @draft.placeholder
   match care {
-    :leaves_blank => ("\u{200b}", "is blank")
-    :drops if placeholder != "" => (text, "is missing {placeholder}")
-    :doubles if placeholder != "" => (text + placeholder.repeat(2), "has an extra {placeholder}")
+    :leaves_blank => ("\u{200b}", :blank)
+    :drops if placeholder != "" => (text, :bad_placeholders(:missing(placeholder)))
+    :doubles if placeholder != "" =>
+      (text + placeholder.repeat(2), :bad_placeholders(:extra(placeholder)))
     else => (text + placeholder, none)
   }
 }
@@ -302,15 +304,12 @@ pub fn Model.status(self, id: Id, language: Language) -> Status {
   if @find(language, draft) is some(at) {
     item = @sent[at]
     if item.sound_translation() is some(text) { return :finished(text) }
-    if item.fault is not none or not item.is_canceled { return :away(item.order, at + 1) }
+    if item.fault is not none or not item.is_canceled {
+      return :away(item.order, at + 1, item.fault)
+    }
   }
 
   if @is_restless(id) { :held } else { :waiting }
-}
-
-// Says what's wrong with the translation that's kept for a line, if anything.
-pub fn Model.fault(self, id: Id, language: Language) -> Text? {
-  @sent[try @find(language, @game[id])].fault
 }
 
 // Counts the lines that are kept from a vendor just because they're changing.
@@ -401,7 +400,7 @@ test "an order with a top-up sends every line that was shown as waiting" (steps:
     waiting = current.filter(line => status.of(state, line, "ja", terms.hold, today) is :waiting)
     _ = state.run_round(current, terms, Policy { may_top_up: true }, today)
     for line in waiting {
-      expect status.of(state, line, "ja", terms.hold, today) is :away(_, _)
+      expect status.of(state, line, "ja", terms.hold, today) is :away(_, _, none)
     }
   }
 }

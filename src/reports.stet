@@ -76,7 +76,7 @@ fn refusal_text(refusal: Refusal) -> Text {
   match refusal {
     :unknown_item => "no such item was ordered"
     :other_wording => "the text or context isn't what was ordered"
-    :bad_placeholders(mismatch) => mismatch.message()
+    :faulty(fault) => fault.message()
   }
 }
 
@@ -94,7 +94,10 @@ pub fn of_unfinished(statuses: [LineStatus]) -> Text {
   for line in statuses {
     match line.status {
       :finished(_) => {}
-      :away(order, item) => rows.push([line.id, "away in order {order}, as item {item}"])
+      :away(order, item, fault) => {
+        reason = fault.map(found => ": {found.message()}") else ""
+        rows.push([line.id, "away in order {order}, as item {item}{reason}"])
+      }
       :held => rows.push([line.id, "held"])
       :waiting => rows.push([line.id, "waiting"])
     }

@@ -1,6 +1,6 @@
 // Checks an order sheet that a vendor has filled in.
 import csv
-import unicode
+import ./faults
 import ./ledger { Item, Ledger, Refusal }
 import ./lines { Wording }
 import ./sheets
@@ -44,7 +44,7 @@ fn receive_row(edit ordered: Ledger, row: Row, in_game: Set<Wording>) -> Verdict
   }
 
   translation = lines.normalize(csv.unescape_formula(row.translation))
-  if looks_blank(translation) { return :blank }
+  if faults.looks_blank(translation) { return :blank }
 
   number = row.item.trim().to_int() else fail Refusal.unknown_item
   wording = Wording(csv.unescape_formula(row.text), csv.unescape_formula(row.context))
@@ -65,7 +65,3 @@ spec fn is_filed_at(row: Row, items: [Item], at: Int) -> Bool {
 }
 
 spec fn as_read(cell: Str) -> Text { lines.normalize(csv.unescape_formula(cell)) }
-
-fn looks_blank(cell: Str) -> Bool {
-  cell.chars.all(c => c.is_space() or unicode.is_default_ignorable(c))
-}

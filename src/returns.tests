@@ -48,7 +48,7 @@ test "a bad row is refused, and doesn't stop the rest" {
     :refused(:unknown_item),
     :refused(:other_wording),
     :refused(:other_wording),
-    :refused(:bad_placeholders(:missing("%s"))),
+    :refused(:faulty(:bad_placeholders(:missing("%s")))),
     :accepted,
   ]
 }
