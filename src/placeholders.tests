@@ -54,6 +54,14 @@ test "a translation may not lose a %s or %d that has a sign, an alignment or a s
   expect check("Styrka {placeholder}", "Stärke") == :missing(placeholder)
 }
 
+test "a translation may not lose a %i, a %u, a %x, a name in double braces or a color" {
+  expect check("Du har %i pilar", "Du hast Pfeile") == :missing("%i")
+  expect check("%u av %02x", "%u von") == :missing("%02x")
+  expect check("%u av %x", "%x von %u") == :reordered
+  expect check(`Hej {{name}}`, each("Hallo", `Hallo {name}`)) == :missing(`{{name}}`)
+  expect check("<#ff0000>Fara</color>", "Gefahr</color>") == :missing("<#ff0000>")
+}
+
 test "a translation may not use a placeholder more often than its source does" {
   placeholder = each("%1$s", "%s", `{name}`, `{}`, "<br>")
   expect check("Hej {placeholder}", "Hallo {placeholder} {placeholder}") == :extra(placeholder)
