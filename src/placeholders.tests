@@ -11,11 +11,19 @@ test "signs in ordinary prose aren't placeholders" {
     "50%-skada",
     "50 %-dryck",
     "50%-os",
-    "%50lik",
+    "50%ige",
+    "50 %-ig",
     "10%+dubbel",
     "5%-10s",
     "100%%s",
-    `{{namn}}`,
+    `{{ namn }}`,
+    `{{mitt namn}}`,
+    `{{}}`,
+    `{{namn}`,
+    "<#>",
+    "<#fg>",
+    "<#ff 00>",
+    "</#ff>",
     `{ hej }`,
     "a < b > c",
     "<3 >",
@@ -67,7 +75,7 @@ test "a translation may not use a placeholder more often than its source does" {
   expect check("Hej {placeholder}", "Hallo {placeholder} {placeholder}") == :extra(placeholder)
 }
 
-const pieces: List<Text> = [`{`, "}", "<", ">", "/", "%", "$", "1", "s", "å", " "]
+const pieces: List<Text> = [`{`, "}", "<", ">", "/", "%", "$", "1", "s", "å", " ", "#", "i"]
 
 test "any jumble of signs is split with nothing lost" (choices: List<u8>) {
   text = choices.map(choice => pieces[Int(choice) % pieces.size]).join("")
@@ -75,17 +83,20 @@ test "any jumble of signs is split with nothing lost" (choices: List<u8>) {
   expect parts.prose.size + parts.placeholders.sum(placeholder => placeholder.size - 1) == text.size
 }
 
-table Piece | text: Str    | is_placeholder: Bool {
-  word      | "på"         | false
-  percent   | "5%% "       | false
-  braces    | `{{sic}}`    | false
-  less      | "< 3\n"      | false
-  name      | `{namn}`     | true
-  bare      | `{}`         | true
-  tag       | "<a href=b>" | true
-  end_tag   | "</a>"       | true
-  string    | "%s"         | true
-  numbered  | "%2$.1f"     | true
+table Piece | text: Str     | is_placeholder: Bool {
+  word      | "på"          | false
+  percent   | "5%% "        | false
+  braces    | `{{ sic }}`   | false
+  less      | "< 3\n"       | false
+  name      | `{namn}`      | true
+  bare      | `{}`          | true
+  doubled   | `{{föremål}}` | true
+  color     | "<#0aF>"      | true
+  unsigned  | "%u"          | true
+  tag       | "<a href=b>"  | true
+  end_tag   | "</a>"        | true
+  string    | "%s"          | true
+  numbered  | "%2$.1f"      | true
 }
 
 test "placeholders are found wherever they stand, and nothing else is" (line: List<Piece>) {
@@ -93,10 +104,23 @@ test "placeholders are found wherever they stand, and nothing else is" (line: Li
   expect found == line.filter(piece => piece.is_placeholder).map(piece => copy piece.text)
 }
 
-test "%s, %d and %f are found with any position, flags, width, precision and size" {
+test "%s, %d, %f, %i, %u and %x are found with any position, flags, width, precision and size" {
   position = each("", "2$")
   flags_and_width = each("", "8", "08", "+", "#", "+08", "-10", "-+5", "+-5")
   precision = each("", ".2")
-  placeholder = "%{position}{flags_and_width}{precision}{each("s", "d", "f", "ld", "lld", "lf")}"
+  kind = each("s", "d", "f", "ld", "lld", "lf", "i", "u", "x", "li", "lu", "llx")
+  placeholder = "%{position}{flags_and_width}{precision}{kind}"
   expect split("Få {placeholder}p") == Parts { prose: "Få  p", placeholders: [placeholder] }
+}
+
+test "straight after a digit, %i, %u and %x are prose, but %s, %d and %f aren't" {
+  start = "%{each("", "2$", "08", ".2", "l")}"
+  for kind in ["i", "u", "x"] { expect split("50{start}{kind}").placeholders.is_empty() }
+  for kind in ["s", "d", "f"] {
+    expect split("50{start}{kind}").placeholders == ["{start}{kind}"]
+  }
+}
+
+test "a name in three braces is an ordinary one, between doubled signs" {
+  expect split(`{{{namn}}}`).placeholders == [`{namn}`]
 }

@@ -19,5 +19,6 @@ expect of("– Åh, S:t Göran har 3 e-postadresser!")
   == ["åh", "s:t", "göran", "har", "3", "e-postadresser"]
 
 expect of(`<b>Hej</b>, {name}!<br>Kom`) == ["hej", "kom"]
+expect of(`<#ff0000>%i pilar</color> till {{name}}`) == ["pilar", "till"]
 expect of("tio\u{a0}kronor\nkvar").size == 3
 expect of(`... {name}?!`).is_empty()
