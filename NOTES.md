@@ -10,9 +10,6 @@
   and bands but no credit. It doesn't reprice the rest of the order, such as a repeat of that text.
 - **Is a vendor's minimum money or words, and is it for each language?** It's taken as money, for
   one order, over all of that vendor's languages.
-- **Which placeholders does the game use?** It's taken to use `{name}`, `%s` and `<tag>`, as
-  README.md describes. ICU's nested plurals, `%i`, `%u`, `%x`, `{{name}}`, `{player name}` and
-  `<#ff0000>` aren't understood, so a translation can lose them. The typo "100%säker" has a `%s`.
 - **Do writers put stage directions in angle brackets?** `<suckar djupt>` is taken for a tag, so it
   can't be translated, and a line with nothing else is exported in Swedish as finished. A list of
   the game's tags would settle it.
@@ -45,7 +42,11 @@
   isn't one, and nor is a new id. Lines with the same wording share one item and one translation.
 - A word is what stands between spaces and has a letter or a digit. Placeholders aren't words.
 - A % is prose in "50 %-skada", and where it follows a digit and has a flag, as in "10%+dubbel".
-- A line with no words, such as "...", is never ordered. It's finished, and exported as it is.
+  But the typo "100%säker" has a `%s`, "50 %ige" has a `%i`, and the Turkish "%50lik" has a `%50li`.
+- ICU's nested plurals aren't understood, so a translation can lose them. `{{}}` is prose, and
+  `{{{name}}}` has the placeholder `{name}`.
+- A line with no words, such as "...", is never ordered. It's finished, and exported as it is. One
+  that an earlier release ordered, such as `{{name}}`, is away until a sound row comes back for it.
 - Likeness ignores case, placeholders and the punctuation around words, but only the very same text
   is 100% alike. Of equal matches, the one that was ordered last is used.
 - Work that's still away earns no discount for a later order. An outdated translation does.

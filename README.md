@@ -44,9 +44,13 @@ and `--no-hold` to send lines that are still changing. The exit code is 1 if `re
 The first band that fits applies. Likeness is the share of the longer line's words that need no
 edit, and the sheet shows the earlier translation beside the line.
 
-Placeholders are `{name}` (with no spaces), tags such as `<b>` and `</b>`, and `%s`, `%d` and `%f`,
-also as `%1$s`, `%.2f`, `%+d`, `%-10s` or `%ld`. A translation has to have each one as often as its
-source does, and no others. Unnumbered ones such as `%s` have to stay in order.
+## What a translation has to keep
+
+Placeholders are `{name}` and `{{name}}`, tags such as `<b>` and `</b>`, colors such as `<#ff0000>`,
+and `%s`, `%d`, `%f`, `%i`, `%u` and `%x`, also as `%1$s`, `%.2f`, `%+d`, `%-10s` or `%ld`. Straight
+after a digit, as in "50%ige", `%i`, `%u` and `%x` are prose. A translation has to have each
+placeholder as often as its source does, and no others. Unnumbered ones such as `%s` have to stay in
+order.
 
 An older ledger may have a translation that `receive` would now refuse, or take as blank. It stays
 there, but finishes no line and is never a match, and its item is neither canceled nor ordered again.

@@ -1,5 +1,5 @@
 // The parts of a line that the game fills in or acts on, and that a translation has to keep:
-// {name}, <tag> and printf's %s, %d and %f.
+// {name}, {{name}}, <tag>, <#ff0000> and printf's %s, %d, %f, %i, %u and %x.
 
 // `prose` is the text with a space in place of each placeholder.
 pub data Parts { prose: Text, placeholders: List<Text> }
@@ -9,13 +9,13 @@ pub fn split(text: Str) -> Parts {
   while at < text.size {
     rest = text.bytes[at..]
     follows_digit = at > 0 and text.bytes[at - 1].is_digit()
-    if rest.starts_with("\{\{") or rest.starts_with("%%") {
-      at += 2  // A doubled sign stands for the sign itself.
-    } else if leading_size(rest, follows_digit) is some(size) {
+    if leading_size(rest, follows_digit) is some(size) {
       parts.prose.add("{text[copied..at]} ")
       parts.placeholders.push(text[at..at + size])
       at += size
       copied = at
+    } else if rest.starts_with("\{\{") or rest.starts_with("%%") {
+      at += 2  // A doubled sign stands for the sign itself.
     } else {
       at += 1 + (rest[1..].find_in(openers) else break)
     }
@@ -30,15 +30,24 @@ const name_enders = ascii_set("\{} \t\n")
 const tag_enders = ascii_set("<>\n")
 const format_options = ascii_set("0123456789$.+-#")
 const flags = ascii_set("+-#")
+const hex_digits = ascii_set("0123456789abcdefABCDEF")
 
 // Returns the size of the placeholder that `rest` starts with, if it starts with one.
 fn leading_size(rest: [u8], follows_digit: Bool) -> Int? {
   opener = try rest.first()
   inside = rest[1..]
   match opener {
+    '{' if inside.starts_with("\{") => {
+      name_size = try inside[1..].find_in(name_enders)
+      if name_size > 0 and inside[1 + name_size..].starts_with("}}") { name_size + 4 } else { none }
+    }
     '{' => {
       end = try inside.find_in(name_enders)
       if inside[end] == '}' { end + 2 } else { none }
+    }
+    '<' if inside.starts_with("#") => {
+      end = inside.skip(1, hex_digits)
+      if end > 1 and inside.get(end) == '>' { end + 2 } else { none }
     }
     '<' => {
       initial = try (inside.strip_prefix("/") else inside).first()
@@ -49,7 +58,11 @@ fn leading_size(rest: [u8], follows_digit: Bool) -> Int? {
       options = inside[..inside.skip(0, format_options)]
       if is_percentage(options, follows_digit) { return none }
       end = inside.skip(options.size, "l")
-      if (try inside.get(end)) is 's' | 'd' | 'f' { end + 2 } else { none }
+      match try inside.get(end) {
+        's' | 'd' | 'f' => end + 2
+        'i' | 'u' | 'x' if not follows_digit => end + 2  // "50%ige" is prose.
+        else => none
+      }
     }
     else => none
   }
