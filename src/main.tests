@@ -382,6 +382,47 @@ test "each refusal is explained, and sets the exit code even if a later file is 
   })
 }
 
+// Each line's text, and its translation in a first and a second sheet.
+const tricky_lines: List<(Text, Text, Text)> = [
+  ("Du har %i pilar", "Du hast Pfeile", "Du hast %i Pfeile"),
+  (`Hej {{name}}`, `Hallo {name}`, `Hallo {{name}}`),
+  ("- Vem där?", "#NAME?", "- Wer da?"),
+  ("%d%% klart", "%d% fertig", "%d Prozent fertig"),
+  ("<b>Nej</b>", "</b>Nein<b>", "<b>Nein</b>"),
+  ("<#ff0000>Fara</color> %02x", "Gefahr</color> %02x", "<#ff0000>Gefahr</color> %02x"),
+  ("50 % chans", "50%ige Chance", "50%ige Chance"),
+]
+
+test "a translation that would be broken in the game is refused, and a mended one is accepted" {
+  var game = "id,text,context\n", first = "item,text,translation,context\n", second = copy first
+  for at, (text, attempt, mended) in tricky_lines {
+    game += "{at + 1},{text},\n"
+    first += "{at + 1},{text},{attempt},\n"
+    second += "{at + 1},{text},{mended},\n"
+  }
+
+  in_studio(() => {
+    write_file("lines.csv", game)
+    expect report_of("order") == ["Order 1 to nordord: 11 words, 16.50 SEK"]
+    write_file("back.csv", first)
+    outcome = run_command("receive back.csv")
+    expect outcome.exit_code == 1
+    expect outcome.stdout.lines() == [
+      "back.csv: 6 refused, 1 accepted",
+      "  row 2, item 1: the translation is missing %i",
+      `  row 3, item 2: the translation is missing {{name}}`,
+      "  row 4, item 3: the translation is a spreadsheet error",
+      "  row 5, item 4: the translation has a lone %",
+      "  row 6, item 5: the translation has </b> too early",
+      "  row 7, item 6: the translation is missing <#ff0000>",
+    ]
+    expect output_of("export de") == ["id,text", "7,50%ige Chance"]
+
+    write_file("back.csv", second)
+    expect output_of("receive back.csv") == ["back.csv: 6 accepted, 1 unchanged"]
+  })
+}
+
 test "if one file can't be read, none is received" {
   in_studio(() => {
     _ = output_of("order")
