@@ -1,6 +1,8 @@
 # Notes
 
 ## Open questions
+- **Does `<#ff0000>` open `color`?** It's taken not to, since it has no name. So the `</color>` of
+  `<#ff0000>Fara</color>` is too early in the source, and a translation may put it anywhere.
 - **What if a line goes back to a wording whose order was canceled?** The spec forbids ordering it
   twice, yet it still needs a translation. So the cancellation is withdrawn: the first vendor gets a
   reinstatement notice for the same item, in its first price band. Do the vendors' terms allow that?
@@ -10,11 +12,6 @@
   and bands but no credit. It doesn't reprice the rest of the order, such as a repeat of that text.
 - **Is a vendor's minimum money or words, and is it for each language?** It's taken as money, for
   one order, over all of that vendor's languages.
-- **Do writers put stage directions in angle brackets?** `<suckar djupt>` is taken for a tag, so it
-  can't be translated, and a line with nothing else is exported in Swedish as finished. A list of
-  the game's tags would settle it.
-- **Should `receive` refuse more than wrong placeholders?** It accepts `</b>Nein<b>`, `%` for `%%`,
-  a spreadsheet's `#NAME?`, and French that was typed into the German sheet.
 - **Does a tag inside a word split it?** It does now, as `<br>` has to, so `<b>svärd</b>et` is
   charged as two words. How do the vendors count it?
 - **Should a line that fits two bands get the cheaper one?** It gets the first, so if a vendor
@@ -45,6 +42,9 @@
   But the typo "100%säker" has a `%s`, "50 %ige" has a `%i`, and the Turkish "%50lik" has a `%50li`.
 - ICU's nested plurals aren't understood, so a translation can lose them. `{{}}` is prose, and
   `{{{name}}}` has the placeholder `{name}`.
+- Tags may overlap, and their names are case-sensitive. `<b/>` opens nothing. Once a closing tag is
+  too early anywhere in the source, it may be anywhere in the translation.
+- A line that's only a stage direction in angle brackets has no words, so it's exported in Swedish.
 - A line with no words, such as "...", is never ordered. It's finished, and exported as it is. One
   that an earlier release ordered, such as `{{name}}`, is away until a sound row comes back for it.
 - Likeness ignores case, placeholders and the punctuation around words, but only the very same text
@@ -61,6 +61,7 @@
 - A returned row needs `item`, `text`, `context` and `translation`. A blank or refused row changes
   nothing. A translation of a canceled item is kept. The last one received replaces an earlier one.
   A cell with only spaces and invisible characters is blank.
+- `receive` doesn't check the language, so it accepts French that was typed into the German sheet.
 - If one of the files given to `receive` can't be read, nothing is kept from any of them.
 - CSV that comes in may have commas, semicolons or tabs. In a vendor's sheet, a cell that a
   spreadsheet would run or convert, such as "- Hej", gets a ' before it, which `receive` takes off.

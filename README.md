@@ -50,7 +50,16 @@ Placeholders are `{name}` and `{{name}}`, tags such as `<b>` and `</b>`, colors 
 and `%s`, `%d`, `%f`, `%i`, `%u` and `%x`, also as `%1$s`, `%.2f`, `%+d`, `%-10s` or `%ld`. Straight
 after a digit, as in "50%ige", `%i`, `%u` and `%x` are prose. A translation has to have each
 placeholder as often as its source does, and no others. Unnumbered ones such as `%s` have to stay in
-order.
+order. After that, `receive` refuses:
+- **A spreadsheet error,** unless the source begins with `#`. That's a cell which, trimmed, is `#N/A`,
+  or begins with `#`, has no space and ends in `?` or `!`.
+- **A lone %,** which is neither doubled nor in a placeholder, if the source has `%%` and no lone %.
+- **A closing tag that's too early,** since no tag of its name is open, unless it's also too early in
+  the source. `<color=red>` opens `color`.
+
+**For writers:** `<suckar djupt>` is a tag and is never translated, so put stage directions in
+parentheses. Braces with a space inside, such as `{player name}` or `{{ name }}`, aren't checked, so
+a translation can lose them.
 
 An older ledger may have a translation that `receive` would now refuse, or take as blank. It stays
 there, but finishes no line and is never a match, and its item is neither canceled nor ordered again.
@@ -79,7 +88,7 @@ Proved:
   discount, rounded half up. Counting a line's words and choosing its band are only tested.
 - **Minimums.** An order's total is its rows' prices or the vendor's minimum, whichever is more, and
   it has a top-up only if one was allowed.
-- **Placeholders.** A translation passes the check exactly when it has each placeholder as often as
+- **Placeholders.** A translation passes their check exactly when it has each placeholder as often as
   its source does, no others, and the unnumbered ones in order. Every translation that finishes a
   line has passed. Finding the placeholders in a text is only tested.
 - **Cancellations.** A run never cancels an item whose wording a current line has, even a held one,
@@ -95,6 +104,7 @@ ordered twice.
 Only tested:
 - Finding placeholders, counting words, putting "å" and line breaks in one form, and choosing a
   line's match and band. The search is compared with trying every earlier line.
+- Recognizing a blank cell, a spreadsheet error, a lone % and a closing tag that's too early.
 - Reading each file, and laying out and addressing the sheets, estimates, notices and reports. That
   includes the counts of held lines, and what `export` prints.
 - The command line, and handing the proved rules the right lines, settings, options and day.

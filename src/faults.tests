@@ -51,17 +51,18 @@ test "a lone % is refused just where the source doubles all of its own" (
   expect verdict(source, translation) == if is_refused { "has a lone %" } else { "sound" }
 }
 
-table Tag    | text: Str      | opens: Str | closes: Str {
-  bold       | "<b>"          | "b"        | ""
-  end_bold   | "</b>"         | ""         | "b"
-  empty_bold | "<b />"        | ""         | ""
-  line_break | "<br>"         | "br"       | ""
-  red        | "<color=red>"  | "color"    | ""
-  hex        | "<#ff0000>"    | ""         | ""
-  end_color  | "</color>"     | ""         | "color"
-  link       | "<a href=b/c>" | "a"        | ""
-  end_link   | "</a >"        | ""         | "a"
-  name       | `{b}`          | ""         | ""
+table Tag    | text: Str     | opens: Str | closes: Str {
+  bold       | "<b>"         | "b"        | ""
+  end_bold   | "</b>"        | ""         | "b"
+  empty_bold | "<b/>"        | ""         | ""
+  spaced     | "<b />"       | ""         | ""
+  line_break | "<br>"        | "br"       | ""
+  red        | "<color=red>" | "color"    | ""
+  hex        | "<#ff0000>"   | ""         | ""
+  end_color  | "</color>"    | ""         | "color"
+  link       | "<a href=b/>" | "a"        | ""
+  end_link   | "</a >"       | ""         | "a"
+  name       | `{b}`         | ""         | ""
 }
 
 // Strikes out each opening tag's partner, and returns the closing tags that are left.

@@ -318,11 +318,11 @@ test "a broken translation that was kept stops nothing, and isn't used until it'
   in_studio(() => {
     write_file("lines.csv", game)
     _ = output_of("order")
-    keep_unchecked([(0, "Stärke"), (1, "Niemand %s"), (2, "\u{200b}"), (3, "Nein")])
+    keep_unchecked([(0, "Stärke"), (1, "#NAMN?"), (2, "\u{200b}"), (3, "Nein")])
     expect output_of("status")[1] == "de               1     3     0        0"
     expect output_of("status de") == [
       "a  away in order 1, as item 1: the translation is missing %+d",
-      "b  away in order 1, as item 2: the translation has an extra %s",
+      "b  away in order 1, as item 2: the translation is a spreadsheet error",
       "c  away in order 1, as item 3: the translation is blank",
     ]
 

@@ -105,7 +105,7 @@ pub type Edits = List<(Id, Draft?)> where it.size <= 3
 pub type Days = Int where 0 <= it <= 3
 
 // What a translator does with a line's placeholder, or with the whole cell.
-pub type Care = keeps | drops | doubles | leaves_blank
+pub type Care = keeps | drops | doubles | leaves_blank | leaves_error
 
 pub data Sent {
   vendor: Vendor,
@@ -254,6 +254,7 @@ fn Sent.translated(self, care: Care, day: Int) -> (Text, Fault?) {
   placeholder = @draft.placeholder
   match care {
     :leaves_blank => ("\u{200b}", :blank)
+    :leaves_error if placeholder == "" => ("#NAME?", :spreadsheet_error)
     :drops if placeholder != "" => (text, :bad_placeholders(:missing(placeholder)))
     :doubles if placeholder != "" =>
       (text + placeholder.repeat(2), :bad_placeholders(:extra(placeholder)))
