@@ -262,6 +262,24 @@ test "a ledger that's lost, damaged or out of date doesn't lead to a second orde
   })
 }
 
+fn old_copy_refusal(unknown: Str) -> CommandResult {
+  refusal("{unknown} was issued here, but isn't in the ledger. Is ledger.json an old copy?")
+}
+
+test "an old copy of the ledger orders nothing, even once the sent files have been moved away" {
+  in_studio(() => {
+    backup = contents_of("ledger.json")
+    _ = collect_post(Policy {})
+    write_file("ledger.json", backup)
+    write_file("settings.json", settings.replace("nordord", each("nordord", "sana")))
+    for command in ["order", "order --dry-run", "order"] {
+      expect run_command(command) == old_copy_refusal("order 1")
+    }
+
+    expect contents_of("ledger.json") == backup and read_file(first_sheet) is none
+  })
+}
+
 test "no file in the outbox is written over, whichever of a run's files has its name" {
   name = each("notice-0001-cancel.csv", "order-0002-de.csv", "order-0002-estimate.txt")
   path = "{each("outbox", "ledger.pending")}/nordord/{name}"
