@@ -1,4 +1,5 @@
 // These tests run the real main on a simulated machine.
+import csv
 import json
 import server/scenarios { CommandResult, read_file, remove_file, run_command, write_file }
 import ./documents { Document }
@@ -613,6 +614,28 @@ test "after a kill or a failing disk, a dry run names the files still to reach t
   })
 }
 
+// Power cuts are left out, since one can leave a file in both folders, as above.
+test "a ledger from just before or after a run that fails can be put back, and no file comes twice" {
+  is_from_before = each(true, false)
+  with_a_rewrite_pending(() => {
+    before = contents_of("ledger.json")
+    _ = simulate(except: [:power_loss], () => run_command("order"))
+    after = contents_of("ledger.json")
+    var sent = send_rewrite_files()
+    for backup in [if is_from_before { before } else { after }, after] {
+      write_file("ledger.json", backup)
+      _ = output_of("receive back.csv")
+      sent.append(send_rewrite_files())
+      outcome = run_command("order --top-up")
+      expect outcome.exit_code == 0 or (backup != after and outcome == old_copy_refusal("order 2"))
+      sent.append(send_rewrite_files())
+    }
+
+    expect sent.count(name => name == "order-0002-de.csv") == 1
+    expect Set.of(sent).size == sent.size
+  })
+}
+
 test "a hidden file in ledger.pending isn't put in the outbox" {
   in_studio(() => {
     _ = output_of("order")
@@ -696,6 +719,53 @@ test "a whole history of commands does just what the model says" (steps: Steps) 
       write_file("back.csv", sheet)
       expect run_command("receive back.csv").exit_code == if is_faulty { 1 } else { 0 }
       expect_progress_as_in(plain)
+    }
+  })
+}
+
+type Word = ja | nej | kanske
+
+// The game has a line for each word. `restored` picks the ledger that an earlier turn began with.
+data Turn { game: Set<Word>, restored: u8?, receives_first: Bool }
+type Turns = List<Turn> where 3 <= it.size <= 6
+
+test "whichever ledger is put back, nothing is sent twice, and only one that's behind is refused" (
+  turns: Turns,
+) {
+  in_studio(() => {
+    write_file("empty.csv", german.lines()[0])
+
+    // Each ledger is kept with the number of files that had been sent by then.
+    var backups = List<(Text, Int)>(), known = 0, names = Set<Text>(), ordered = Set<Text>()
+    for turn in turns {
+      backups.push((contents_of("ledger.json"), known))
+      if turn.restored is some(choice) {
+        backup = backups[Int(choice) % backups.size]
+        write_file("ledger.json", backup.0)
+        known = backup.1
+      }
+
+      rows = turn.game.map(word => "{word.name},{word.name},\n")
+      write_file("lines.csv", "id,text,context\n" + rows.join(""))
+      if turn.receives_first {
+        expect output_of("receive empty.csv") == ["empty.csv: no rows"]
+      }
+
+      if known < names.size {
+        before = contents_of("ledger.json")
+        outcome = run_command("order --top-up")
+        expect outcome.exit_code == 2 and outcome.stderr.ends_with("Is ledger.json an old copy?\n")
+        expect run_command("order --dry-run") == outcome and contents_of("ledger.json") == before
+        continue
+      }
+
+      for file in collect_post(Policy { may_top_up: true }) {
+        expect names.add(file.name)
+        if not file.name.ends_with("-de.csv") { continue }
+        for row in csv.rows(file.contents, ',')[1..] { expect ordered.add(row[3]) }
+      }
+
+      known = names.size
     }
   })
 }
