@@ -3,6 +3,8 @@
 ## Open questions
 - **Does `<#ff0000>` open `color`?** It's taken not to, since it has no name. So the `</color>` of
   `<#ff0000>Fara</color>` is too early in the source, and a translation may put it anywhere.
+- **Should `receive` refuse an old copy of the ledger too?** Only `order` does. `receive` keeps its
+  rows in the old copy, so they have to be received again if the newer ledger is then put back.
 - **What if a line goes back to a wording whose order was canceled?** The spec forbids ordering it
   twice, yet it still needs a translation. So the cancellation is withdrawn: the first vendor gets a
   reinstatement notice for the same item, in its first price band. Do the vendors' terms allow that?
@@ -18,13 +20,12 @@
   discounts `close` but not `repeat`, a repeat of a close line costs the full rate.
 - **Should a large cancellation need confirming?** A lines.csv that was cut short between rows, or
   in a row's last cell, looks like an edit, so `order` cancels the missing lines' work at once.
-- **Should sent files stay in the outbox?** They're the only sign that ledger.json is an old backup.
-  If they've been moved away, restoring one orders everything since then again.
 - **Do several people share the folder?** Only the user who made ledger.lock can use it. Locking the
   folder would let others in, but on a network disk it wouldn't keep out another machine.
 
 ## Rules that must always hold
-1. The same text and context are never ordered twice for one language.
+1. The same text and context are never ordered twice for one language, even if only ledger.json is
+   put back to an old copy.
 2. A translation of outdated wording never marks the current line finished.
 3. Each ordered word falls in exactly one price band.
 4. No order goes out below its vendor's minimum, and we never pay a top-up that we didn't ask for.
@@ -71,6 +72,11 @@
   a power cut undoes its move, or if a run stops while moving it to an outbox on another disk.
 - `order` stops if ledger.json is missing, or if a new file's name is already taken in the outbox or
   in ledger.pending.
+- A crash never makes `order` take ledger.json for an old copy. With an old copy, `receive` puts
+  nothing in the outbox.
+- An old copy is known only by its numbers. One that lacks just translations isn't noticed, and nor
+  is one whose numbers have since been used for other orders, as after issued.json was deleted.
+- `init` leaves issued.json alone. If that file is damaged, `order` and `receive` stop.
 - Every command but `init` stops if ledger.json has an item twice. It says which, and the file has
   to be mended or restored by hand.
 - Runs take turns by ledger.lock, which belongs to the user who made it. Between runs it can be

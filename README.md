@@ -30,6 +30,8 @@ and `--no-hold` to send lines that are still changing. The exit code is 1 if `re
 - **ledger.json** remembers every order and translation. Back it up.
 - **ledger.pending/** has the files that are on their way to the outbox. Leave it alone, and keep it
   with ledger.json.
+- **issued.json** has the numbers of the last order and notice. Leave it as it is when you restore
+  ledger.json. A folder from an earlier release gets one from its next real `order` or `receive`.
 - **outbox/VENDOR/** gets the files for you to send: order sheets, estimates, and notices that cancel
   items or reinstate them. You can move them away once they're sent.
 
@@ -66,6 +68,20 @@ there, but finishes no line and is never a match, and its item is neither cancel
 `status` counts the line as away, and `status de` says why. To mend it, `receive` a sound row for
 that item.
 
+## If ledger.json is an old copy
+
+If this folder has issued an order or a notice that ledger.json doesn't know, `order` exits with 2 and
+changes nothing, and so does a dry run. Put the newer ledger back if you can.
+
+If it's lost, you can go on deliberately:
+1. Move the lost orders' and notices' files out of outbox/ and ledger.pending/, if any are there.
+2. Delete issued.json.
+3. Run `order --dry-run`, and then `order`. Whatever was ordered since the copy is ordered again, and
+   the numbers of orders, notices and items are used again. So settle with the vendors what they
+   already have before you send the new files, and have them return only the new sheets.
+
+Restoring the whole folder can't be noticed, since issued.json goes back too.
+
 ## What's proved, and what's only tested
 
 The proofs are about what's in memory, from the lines and settings that were read to the orders and
@@ -97,6 +113,9 @@ Proved:
 - **Writing.** A document is written only after a ledger that holds it has been saved, and files go
   to the outbox only once the saved ledger has nothing left to write. One function does that, and a
   dry run never calls it. Nothing else writes, except to start a new ledger.
+- **Old copies.** No order or notice is made from a ledger whose numbers are below those in
+  issued.json. That file is only given the numbers of a ledger that has just been saved and wasn't
+  behind it, and gets them before any document is written or goes to the outbox.
 
 Checked each time that ledger.json is loaded, since it could have been edited: that nothing is
 ordered twice.
@@ -110,6 +129,8 @@ Only tested:
 - The command line, and handing the proved rules the right lines, settings, options and day.
 - That a kill, a power cut, a failing disk or two runs at once can't lose an order or place it twice,
   and that each file reaches the outbox once. NOTES.md has the exception.
+- That none of those makes the ledger look like an old copy, and that no file comes twice when an
+  earlier ledger is put back.
 
 Generated histories of edits, orders and returns are also compared with a plain model, both in
 memory and through the command line. They have two vendors with their own rates, discounts and

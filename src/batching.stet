@@ -284,7 +284,7 @@ pub fn order_from(
   if batch.quotes.is_empty() { return :no_work }
   if batch.estimate.top_up > 0 and not may_top_up { return :too_small(batch) }
 
-  number = (ordered.items.last()?.order else 0) + 1
+  number = ordered.last_order() + 1
   first_position = ordered.items.size
   for Quote { job, line_id, work, .. } in batch.quotes {
     item = Item { job, line_id, vendor: vendor.name, order: number, work, progress: :away }

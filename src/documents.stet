@@ -11,6 +11,17 @@ pub data Address { vendor: Text, name: Text }
 
 pub fn Document.address(self) -> Address { Address { vendor: @vendor, name: @name } }
 
+pub type Serial = order(Int) | notice(Int)
+
+// A saved document has its number only in its name.
+pub fn Document.serial(self) -> Serial? {
+  match @name.split('-').list() {
+    ["order", number, ..] => :order(try number.to_int())
+    ["notice", number, ..] => :notice(try number.to_int())
+    else => none
+  }
+}
+
 // Returns a sheet to fill in for each language, and the estimate for them all.
 pub fn for_order(order: Order) -> List<Document> {
   var rows = Map<Text, List<List<Text>>>()

@@ -17,6 +17,7 @@ test "an order has a sheet for each language, with the translation to reuse, and
   files = place(edit ordered, "a,Ta det blå svärdet,Smed")
   expect files.map(file => file.name)
     == ["order-0002-de.csv", "order-0002-fr.csv", "order-0002-estimate.txt"]
+  expect files.all(file => file.serial() == :order(2))
   expect files[0].contents.starts_with("\u{feff}")
   expect files[0].contents.lines() == [
     "item,line,context,text,translation,words,band,match,earlier_text,earlier_translation",
@@ -39,6 +40,6 @@ test "a notice names each item's order, and no dialogue runs as a formula" {
   var ordered = Ledger()
   _ = place(edit ordered, "a,- Hej då,Mor")
   file = for_notice(Notice { number: 3, vendor: "v", action: :cancel, positions: [1] }, ordered)
-  expect file.name == "notice-0003-cancel.csv"
+  expect file.name == "notice-0003-cancel.csv" and file.serial() == :notice(3)
   expect file.contents.lines()[1] == `"cancel","2","1","fr","a","Mor","'- Hej då","2","new"`
 }

@@ -6,6 +6,7 @@ import json
 import ./config { Config }
 import ./documents { Address, Document }
 import ./history { History }
+import ./issued { Issued }
 import ./ledger { Item, Ledger }
 import ./lines { Line }
 import ./studio { Studio }
@@ -56,20 +57,68 @@ fn save(state: Studio) {
   io.save("ledger.json", encode(state))
 }
 
+fn read_issued() -> Issued {
+  contents = io.read("issued.json") catch io.Error { reason: :missing, .. } {
+    return issued.unrecorded
+  }
+
+  json.decode_saved<Issued>(contents) catch e { fail error.other("issued.json: {e}") }
+}
+
+fn save_issued(record: Issued) {
+  claim if succeeds { io.save returned _ }
+
+  io.save("issued.json", json.encode(record))
+}
+
+pub fn load_with_issued() -> (Studio, Issued) {
+  // A dry run has no lock. In this order, another run can't make the ledger look old to it.
+  claim before load() { read_issued returned _ }
+
+  so_far = read_issued()
+  var state = load()
+
+  // A copy that was made after an interrupted run still owes files that may since have been sent.
+  state.unwritten.retain(document => not so_far.has_written(document))
+  (state, so_far)
+}
+
 // Every command that changes the ledger goes through here. Returns the action's result, and the
 // files that were put in the outbox.
 //
 // A document is saved along with the change that made it, then written to ledger.pending/, and only
 // moved to the outbox once the ledger no longer owes it. So a vendor can't be sent what the ledger
 // doesn't know, and the run after a crash adds just the files that never reached the outbox.
-pub fn change<T, E>(action: fn(edit Studio) -> T fails E) -> (T, List<Address>) {
+pub fn change<T, E>(action: fn(edit Studio, Issued) -> T fails E) -> (T, List<Address>) {
   claim before load() { io.lock returned _ }
+  claim before read_issued() { io.lock returned _ }
   claim before write_pending(document) {
     last save(saved) returned _ and saved.unwritten.has(document)
   }
 
   // Nothing that reaches the outbox can be written again.
   claim before move_to_outbox(_) { last save(saved) returned _ and saved.unwritten.is_empty() }
+
+  // issued.json only ever follows a saved ledger, so a crash can't leave it ahead. An old copy of
+  // the ledger never sets it back.
+  claim before save_issued(record) { last save(saved) returned _ and record == issued.of(saved) }
+
+  claim before save_issued(_) {
+    last load_with_issued returned loaded and loaded.1.check(loaded.0) is none
+  }
+
+  // No file is written or sent until issued.json has caught up.
+  claim before write_pending(_) {
+    last save(saved) returned _
+      and last save_issued(record) returned _
+      and record == issued.of(saved)
+  }
+
+  claim before move_to_outbox(_) {
+    last save(saved) returned _
+      and last save_issued(record) returned _
+      and record == issued.of(saved)
+  }
 
   // A change that makes no documents, as `receive` does, is saved too.
   claim if succeeds { save returned _ }
@@ -80,15 +129,21 @@ pub fn change<T, E>(action: fn(edit Studio) -> T fails E) -> (T, List<Address>) 
   }
 
   _lock = io.lock("ledger.lock")
-  var state = load()
+  var (state, so_far) = load_with_issued()
+  is_old_copy = so_far.check(state) is not none
   first_new = state.unwritten.size
-  outcome = action(edit state)
+  outcome = action(edit state, so_far)
   for document in state.unwritten[first_new..] { refuse_if_taken(document.address()) }
   save(state)
+  if is_old_copy { return (outcome, []) }
+  save_issued(issued.of(state))
 
   owed = replace(edit state.unwritten, [])
   for document in owed { write_pending(document) }
-  if not owed.is_empty() { save(state) }
+  if not owed.is_empty() {
+    save(state)
+    save_issued(issued.of(state))
+  }
 
   sync_earlier_moves()
   addresses = list_pending()

@@ -50,6 +50,9 @@ pub spec fn remembers(before: [Item], after: [Item]) -> Bool {
 
 pub fn Ledger.new() -> Ledger { Ledger {} }
 
+// Orders are numbered from 1, so this is 0 before the first.
+pub fn Ledger.last_order(self) -> Int { @items.last()?.order else 0 }
+
 pub data AlreadyOrdered { job: Job }
 
 pub AlreadyOrdered is Shown {

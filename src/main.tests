@@ -257,6 +257,8 @@ test "a ledger that's lost, damaged or out of date doesn't lead to a second orde
     expect run_command("order")
       == refusal("there's no ledger.json here. Restore it, or run `batches init` for a new game")
     write_file("ledger.json", empty)
+    expect run_command("order") == old_copy_refusal("order 1")
+    remove_file("issued.json")
     expect run_command("order")
       == refusal("\"{first_sheet}\" isn't in the ledger. Is ledger.json an old copy?")
     expect contents_of("ledger.json") == empty
@@ -278,6 +280,45 @@ test "an old copy of the ledger orders nothing, even once the sent files have be
     }
 
     expect contents_of("ledger.json") == backup and read_file(first_sheet) is none
+  })
+}
+
+test "a ledger that lacks only a notice is an old copy too, though it can still receive" {
+  in_studio(() => {
+    _ = output_of("order")
+    backup = contents_of("ledger.json")
+    write_file("lines.csv", first_draft.lines()[..2].join("\n"))
+    _ = collect_post(Policy {})
+    write_file("ledger.json", backup)
+    expect output_of("receive back.csv") == ["back.csv: 1 accepted, 1 outdated"]
+    expect output_of("status de").is_empty()
+    expect run_command("order") == old_copy_refusal("notice 1")
+  })
+}
+
+test "a folder from an earlier release is protected by its next order, even an empty one" {
+  in_studio(() => {
+    backup = contents_of("ledger.json")
+    _ = collect_post(Policy {})
+    remove_file("issued.json")
+    _ = output_of("order --dry-run")
+    expect read_file("issued.json") is none
+    expect output_of("order") == ["No new orders or notices"]
+    write_file("ledger.json", backup)
+    expect run_command("order") == old_copy_refusal("order 1")
+  })
+}
+
+test "once the ledger is lost, only removing issued.json lets the text be ordered again" {
+  in_studio(() => {
+    _ = collect_post(Policy {})
+    remove_file("ledger.json")
+    _ = output_of("init")
+    expect run_command("order") == old_copy_refusal("order 1")
+    write_file("issued.json", each("", `{}`))
+    expect run_command("order").stderr.starts_with("batches: issued.json: ")
+    remove_file("issued.json")
+    expect report_of("order") == ["Order 1 to nordord: 11 words, 16.50 SEK"]
   })
 }
 
@@ -509,8 +550,16 @@ test "two commands at once act as if one ran after the other" (
   with_a_rewrite_pending(() => scenarios.check_concurrent(first.arguments, second.arguments))
 }
 
+test "an order that's placed during a dry run doesn't make the ledger look old" {
+  with_a_rewrite_pending(() => scenarios.check_concurrent("order --dry-run", "order"))
+}
+
 test "whatever fails, an order is made once, and the next run writes its files" {
   with_a_rewrite_pending(() => scenarios.check_all_or_nothing("order", reads: ["status de"]))
+}
+
+test "whatever fails, a folder's first order doesn't make its ledger look old" {
+  in_studio(() => scenarios.check_all_or_nothing("order", reads: ["status de"]))
 }
 
 test "whatever fails, a sheet is received whole or not at all" {
@@ -619,6 +668,7 @@ test "a ledger from just before or after a run that fails can be put back, and n
   is_from_before = each(true, false)
   with_a_rewrite_pending(() => {
     before = contents_of("ledger.json")
+    issued_before = contents_of("issued.json")
     _ = simulate(except: [:power_loss], () => run_command("order"))
     after = contents_of("ledger.json")
     var sent = send_rewrite_files()
@@ -626,8 +676,12 @@ test "a ledger from just before or after a run that fails can be put back, and n
       write_file("ledger.json", backup)
       _ = output_of("receive back.csv")
       sent.append(send_rewrite_files())
-      outcome = run_command("order --top-up")
-      expect outcome.exit_code == 0 or (backup != after and outcome == old_copy_refusal("order 2"))
+      if backup == before and contents_of("issued.json") != issued_before {
+        expect run_command("order --top-up") == old_copy_refusal("order 2")
+      } else {
+        _ = output_of("order --top-up")
+      }
+
       sent.append(send_rewrite_files())
     }
 
