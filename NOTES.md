@@ -5,23 +5,6 @@
   `<#ff0000>Fara</color>` is too early in the source, and a translation may put it anywhere.
 - **Should `receive` refuse an old copy of the ledger too?** Only `order` does. `receive` keeps its
   rows in the old copy, so they have to be received again if the newer ledger is then put back.
-- **What if a line goes back to a wording whose order was canceled?** The spec forbids ordering it
-  twice, yet it still needs a translation. So the cancellation is withdrawn: the first vendor gets a
-  reinstatement notice for the same item, in its first price band. Do the vendors' terms allow that?
-- **What if a vendor is replaced while work is away?** It can't be ordered again, so the items and
-  their notices stay with the first vendor. Anyone can fill in and return the original sheet.
-- **What does a cancellation save?** That depends on how far the vendor got, so a notice gives words
-  and bands but no credit. It doesn't reprice the rest of the order, such as a repeat of that text.
-- **Is a vendor's minimum money or words, and is it for each language?** It's taken as money, for
-  one order, over all of that vendor's languages.
-- **Does a tag inside a word split it?** It does now, as `<br>` has to, so `<b>svärd</b>et` is
-  charged as two words. How do the vendors count it?
-- **Should a line that fits two bands get the cheaper one?** It gets the first, so if a vendor
-  discounts `close` but not `repeat`, a repeat of a close line costs the full rate.
-- **Should a large cancellation need confirming?** A lines.csv that was cut short between rows, or
-  in a row's last cell, looks like an edit, so `order` cancels the missing lines' work at once.
-- **Do several people share the folder?** Only the user who made ledger.lock can use it. Locking the
-  folder would let others in, but on a network disk it wouldn't keep out another machine.
 
 ## Rules that must always hold
 1. The same text and context are never ordered twice for one language, even if only ledger.json is
@@ -38,7 +21,8 @@
 ## Other rules
 - Every change of case, punctuation or spacing is a new wording. How "å" or a line break is stored
   isn't one, and nor is a new id. Lines with the same wording share one item and one translation.
-- A word is what stands between spaces and has a letter or a digit. Placeholders aren't words.
+- A word is what stands between spaces and has a letter or a digit. Placeholders aren't words,
+  and one inside a word splits it, so `<b>svärd</b>et` is charged as two.
 - A % is prose in "50 %-skada", and where it follows a digit and has a flag, as in "10%+dubbel".
   But the typo "100%säker" has a `%s`, "50 %ige" has a `%i`, and the Turkish "%50lik" has a `%50li`.
 - ICU's nested plurals aren't understood, so a translation can lose them. `{{}}` is prose, and
@@ -50,12 +34,22 @@
   that an earlier release ordered, such as `{{name}}`, is away until a sound row comes back for it.
 - Likeness ignores case, placeholders and the punctuation around words, but only the very same text
   is 100% alike. Of equal matches, the one that was ordered last is used.
+- A line that fits two bands gets the first, even if it's dearer. So if a vendor discounts `close`
+  but not `repeat`, a repeat of a close line costs the full rate.
+- A vendor's minimum is money, for one order, over all of that vendor's languages.
 - Work that's still away earns no discount for a later order. An outdated translation does.
 - Only a real run of `order` records that a line changed. Until then, `status` counts the change as
   today's. Days are counted in UTC. A new line hasn't changed, so it isn't held back.
 - `order` counts a line as held back if it's changing often and, after the run, some language has it
   neither away nor translated. A held line's wording is still sent for another line that has it.
-- A cancellation goes at once. A reinstatement waits for a held line, but not for the minimum.
+- A cancellation goes at once, however large. A lines.csv that was cut short between rows, or in a
+  row's last cell, looks like an edit, so `order` cancels the missing lines' work.
+- A notice gives words and bands but no credit. It doesn't reprice the rest of the order, such as a
+  repeat of the canceled text.
+- If a line goes back to a wording whose item was canceled, the first vendor gets a notice that
+  reinstates it, in its first price band. That waits for a held line, but not for the minimum.
+- If a vendor is replaced while work is away, the items and their notices stay with the first vendor.
+  Anyone can fill in and return the original sheet.
 - Dropping a language from settings.json doesn't cancel what's away, but nothing is reinstated in it.
 - Each language has one vendor, and a lower-case code. A new code is a new language.
 - A language's code or a vendor's name can have up to 200 bytes.
@@ -79,5 +73,5 @@
 - `init` leaves issued.json alone. If that file is damaged, `order` and `receive` stop.
 - Every command but `init` stops if ledger.json has an item twice. It says which, and the file has
   to be mended or restored by hand.
-- Runs take turns by ledger.lock, which belongs to the user who made it. Between runs it can be
+- Runs take turns by ledger.lock, which only the user who made it can use. Between runs it can be
   removed, so that another user can take over the folder.
