@@ -97,7 +97,7 @@ Proved:
   that's still to be recorded. Recording them is only tested.
 - **Finished lines.** A line with words is finished exactly when there's a returned translation of
   its current text and context in that language, and it passes the checks that `receive` makes today.
-  If it doesn't, the line is away, and the search for matches isn't given it. A translation is filed
+  If it fails them, the line is away, and the match search isn't given it. A translation is filed
   only under the wording that came back beside it, and is never lost, except to a later one.
 - **Bands and prices.** Each language and band has as many words in an order's estimate as in its
   lines, in one row. That row's price is its words times that language's own rate, less that band's
@@ -115,7 +115,8 @@ Proved:
   dry run never calls it. Nothing else writes, except to start a new ledger.
 - **Old copies.** No order or notice is made from a ledger whose numbers are below those in
   issued.json. That file is only given the numbers of a ledger that has just been saved and wasn't
-  behind it, and gets them before any document is written or goes to the outbox.
+  behind it, and gets them before any document is written or goes to the outbox. Reading the file,
+  passing its numbers to the check, and finding the ledger's last order are only tested.
 
 Checked each time that ledger.json is loaded, since it could have been edited: that nothing is
 ordered twice.
