@@ -1,10 +1,8 @@
 # Notes
 
 ## Open questions
-- **Does `<#ff0000>` open `color`?** It's taken not to, since it has no name. So the `</color>` of
-  `<#ff0000>Fara</color>` is too early in the source, and a translation may put it anywhere.
-- **Should `receive` refuse an old copy of the ledger too?** Only `order` does. `receive` keeps its
-  rows in the old copy, so they have to be received again if the newer ledger is then put back.
+- **Where is an invoice listed if it's removed and later recorded again?** It's taken for a new one,
+  so it goes last.
 
 ## Rules that must always hold
 1. The same text and context are never ordered twice for one language, even if only ledger.json is
@@ -17,6 +15,11 @@
 6. Work that the game still needs is never canceled.
 7. A crash, or two runs at once, never loses an order or leaves one that isn't remembered.
 8. A kept translation is never lost, except to a later one.
+9. An order never costs more than its estimate, and costs exactly that when nothing in it is
+   canceled, however the settings have changed.
+10. Each ordered word counts once: as delivered, away or canceled.
+11. No invoice is accepted beyond what's due, and none is lost unnoticed, even with a crash, two runs
+    at once or an old ledger put back.
 
 ## Other rules
 - Every change of case, punctuation or spacing is a new wording. How "å" or a line break is stored
@@ -44,8 +47,15 @@
   neither away nor translated. A held line's wording is still sent for another line that has it.
 - A cancellation goes at once, however large. A lines.csv that was cut short between rows, or in a
   row's last cell, looks like an edit, so `order` cancels the missing lines' work.
-- A notice gives words and bands but no credit. It doesn't reprice the rest of the order, such as a
-  repeat of the canceled text.
+- A notice gives words and bands but no credit, which `account` shows. Canceling doesn't reprice the
+  rest of the order, such as a repeat of the canceled text.
+- An item that's away holds back its order's fees and top-up from what's due, even if it's free.
+- An invoice's amount is digits and perhaps a point, so `1.500`, `1,50`, `+1` and `1e3` are refused.
+  A reference with only spaces and invisible characters is blank.
+- Removing an invoice prints `Recorded`, as any amount does. Recording the amount that an invoice
+  already has, or 0 for one that isn't there, isn't a change to it.
+- `account` and `invoice` read neither settings.json nor lines.csv. They stop at an order whose items
+  were edited in ledger.json so that they no longer match its estimate.
 - If a line goes back to a wording whose item was canceled, the first vendor gets a notice that
   reinstates it, in its first price band. That waits for a held line, but not for the minimum.
 - If a vendor is replaced while work is away, the items and their notices stay with the first vendor.
@@ -60,17 +70,21 @@
 - If one of the files given to `receive` can't be read, nothing is kept from any of them.
 - CSV that comes in may have commas, semicolons or tabs. In a vendor's sheet, a cell that a
   spreadsheet would run or convert, such as "- Hej", gets a ' before it, which `receive` takes off.
-- `order` or `receive` can exit with 2 after saving, if its files or its report can't be written.
-- After a crash or a failure, the next `order` or `receive` puts the rest of that run's files in the
+- `order`, `receive` or `invoice` can exit with 2 after saving, if its files or its report can't be
+  written.
+- After a crash or a failure, the next of those three puts the rest of that run's files in the
   outbox, and none that were there already. One file can still come twice, under the same name, if
   a power cut undoes its move, or if a run stops while moving it to an outbox on another disk.
+- `account` writes nothing, unless the ledger has an invoice that issued.json lacks, as it may after
+  a crash. Then it first finishes that run's work, so that no invoice it shows can be lost unnoticed.
 - `order` stops if ledger.json is missing, or if a new file's name is already taken in the outbox or
   in ledger.pending.
-- A crash never makes `order` take ledger.json for an old copy. With an old copy, `receive` puts
-  nothing in the outbox.
-- An old copy is known only by its numbers. One that lacks just translations isn't noticed, and nor
-  is one whose numbers have since been used for other orders, as after issued.json was deleted.
-- `init` leaves issued.json alone. If that file is damaged, `order` and `receive` stop.
+- A crash never makes ledger.json look like an old copy. `status` and `export` work on an old copy.
+- An old copy is known only by its numbers and its invoices. One that lacks just translations isn't
+  noticed, and nor is one whose numbers have since been used for other orders, as after issued.json
+  was deleted.
+- `init` leaves issued.json alone. If that file is damaged, `order`, `receive`, `account` and
+  `invoice` stop.
 - Every command but `init` stops if ledger.json has an item twice. It says which, and the file has
   to be mended or restored by hand.
 - Runs take turns by ledger.lock, which only the user who made it can use. Between runs it can be
