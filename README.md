@@ -57,7 +57,7 @@ order. After that, `receive` refuses:
   or begins with `#`, has no space and ends in `?` or `!`.
 - **A lone %,** which is neither doubled nor in a placeholder, if the source has `%%` and no lone %.
 - **A closing tag that's too early,** since no tag of its name is open, unless it's also too early in
-  the source. `<color=red>` opens `color`.
+  the source. `<color=red>` and `<#ff0000>` both open `color`.
 
 **For writers:** `<suckar djupt>` is a tag and is never translated, so put stage directions in
 parentheses. Braces with a space inside, such as `{player name}` or `{{ name }}`, aren't checked, so

@@ -75,7 +75,9 @@ fn early_tags(text: Str) -> List<Text> {
 
 const name_enders = ascii_set("= \t>")
 
+// `<#ff0000>` is short for `<color=#ff0000>`.
 fn tag_name(inside: Str) -> Str {
+  if inside.starts_with("#") { return "color" }
   inside[..inside.find_in(name_enders) else panic("a tag ends in >")]
 }
 

@@ -51,6 +51,12 @@ test "a lone % is refused just where the source doubles all of its own" (
   expect verdict(source, translation) == if is_refused { "has a lone %" } else { "sound" }
 }
 
+test "a color opens `color`" {
+  source = "<#ff0000>Fara</color>"
+  expect verdict(source, "</color>Gefahr<#ff0000>") == "has </color> too early"
+  expect verdict(source, "Große <#ff0000>Gefahr</color>") == "sound"
+}
+
 table Tag    | text: Str     | opens: Str | closes: Str {
   bold       | "<b>"         | "b"        | ""
   end_bold   | "</b>"        | ""         | "b"
@@ -58,7 +64,7 @@ table Tag    | text: Str     | opens: Str | closes: Str {
   spaced     | "<b />"       | ""         | ""
   line_break | "<br>"        | "br"       | ""
   red        | "<color=red>" | "color"    | ""
-  hex        | "<#ff0000>"   | ""         | ""
+  hex        | "<#ff0000>"   | "color"    | ""
   end_color  | "</color>"    | ""         | "color"
   link       | "<a href=b/>" | "a"        | ""
   end_link   | "</a >"       | ""         | "a"
