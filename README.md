@@ -71,7 +71,7 @@ that item.
 ## If ledger.json is an old copy
 
 If this folder has issued an order or a notice that ledger.json doesn't know, `order` exits with 2 and
-changes nothing, and so does a dry run. Put the newer ledger back if you can.
+changes nothing, and so do a dry run and `receive`. Put the newer ledger back if you can.
 
 If it's lost, you can go on deliberately:
 1. Move the lost orders' and notices' files out of outbox/ and ledger.pending/, if any are there.

@@ -71,16 +71,25 @@ fn save_issued(record: Issued) {
   io.save("issued.json", json.encode(record))
 }
 
-pub fn load_with_issued() -> (Studio, Issued) {
-  // A dry run has no lock. In this order, another run can't make the ledger look old to it.
+// Refuses an old copy of the ledger.
+pub fn load_latest() -> Studio {
+  // A reader has no lock. In this order, another run can't make the ledger look old to it.
   claim before load() { read_issued returned _ }
+
+  // It has every order and notice that was issued.
+  claim if succeeds {
+    last read_issued returned record
+      and record.last_order <= result.ledger.last_order()
+      and record.last_notice <= result.notices_sent
+  }
 
   so_far = read_issued()
   var state = load()
+  if so_far.check(state) is some(old_copy) { fail old_copy }
 
   // A copy that was made after an interrupted run still owes files that may since have been sent.
   state.unwritten.retain(document => not so_far.has_written(document))
-  (state, so_far)
+  state
 }
 
 // Every command that changes the ledger goes through here. Returns the action's result, and the
@@ -89,7 +98,7 @@ pub fn load_with_issued() -> (Studio, Issued) {
 // A document is saved along with the change that made it, then written to ledger.pending/, and only
 // moved to the outbox once the ledger no longer owes it. So a vendor can't be sent what the ledger
 // doesn't know, and the run after a crash adds just the files that never reached the outbox.
-pub fn change<T, E>(action: fn(edit Studio, Issued) -> T fails E) -> (T, List<Address>) {
+pub fn change<T, E>(action: fn(edit Studio) -> T fails E) -> (T, List<Address>) {
   claim before load() { io.lock returned _ }
   claim before read_issued() { io.lock returned _ }
   claim before write_pending(document) {
@@ -99,13 +108,12 @@ pub fn change<T, E>(action: fn(edit Studio, Issued) -> T fails E) -> (T, List<Ad
   // Nothing that reaches the outbox can be written again.
   claim before move_to_outbox(_) { last save(saved) returned _ and saved.unwritten.is_empty() }
 
-  // issued.json only ever follows a saved ledger, so a crash can't leave it ahead. An old copy of
-  // the ledger never sets it back.
+  // issued.json only ever follows a saved ledger, so a crash can't leave it ahead.
   claim before save_issued(record) { last save(saved) returned _ and record == issued.of(saved) }
 
-  claim before save_issued(_) {
-    last load_with_issued returned loaded and loaded.1.check(loaded.0) is none
-  }
+  // An old copy of the ledger is never changed, and never sets issued.json back.
+  claim before save(_) { last load_latest returned _ }
+  claim before save_issued(_) { last load_latest returned _ }
 
   // No file is written or sent until issued.json has caught up.
   claim before write_pending(_) {
@@ -129,13 +137,11 @@ pub fn change<T, E>(action: fn(edit Studio, Issued) -> T fails E) -> (T, List<Ad
   }
 
   _lock = io.lock("ledger.lock")
-  var (state, so_far) = load_with_issued()
-  is_old_copy = so_far.check(state) is not none
+  var state = load_latest()
   first_new = state.unwritten.size
-  outcome = action(edit state, so_far)
+  outcome = action(edit state)
   for document in state.unwritten[first_new..] { refuse_if_taken(document.address()) }
   save(state)
-  if is_old_copy { return (outcome, []) }
   save_issued(issued.of(state))
 
   owed = replace(edit state.unwritten, [])

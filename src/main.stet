@@ -4,7 +4,6 @@ import error
 import io
 import time
 import ./folder
-import ./issued { Issued }
 import ./reports
 import ./returns
 import ./status
@@ -34,33 +33,29 @@ Command is cli.Cli
 fn order(options: OrderOptions) -> Text {
   claim if options.dry_run { folder.change never called }
 
+  // Nothing is ordered from an old copy of the ledger, even in a dry run.
+  claim before run_round(_, _) { last folder.load_latest returned _ }
+
   policy = Policy { may_top_up: options.top_up, holds_back: not options.no_hold }
   if options.dry_run {
-    var (state, so_far) = folder.load_with_issued()
+    var state = folder.load_latest()
     left_over = folder.left_over(state)
-    return reports.of_round(run_round(edit state, so_far, policy)) + reports.of_dry_run(left_over)
+    return reports.of_round(run_round(edit state, policy)) + reports.of_dry_run(left_over)
   }
 
-  (round, written) = folder.change((edit state, so_far) => run_round(edit state, so_far, policy))
+  (round, written) = folder.change((edit state) => run_round(edit state, policy))
   reports.of_round(round) + reports.of_written(written)
 }
 
 // The lines are read here, after any wait for another run, so that stale text can't undo that run.
-fn run_round(edit state: studio.Studio, so_far: Issued, policy: Policy) -> studio.Round {
-  // Nothing is ordered from a ledger that lacks an order or a notice that was issued.
-  claim if so_far.last_order > (old state).ledger.last_order()
-      or so_far.last_notice > (old state).notices_sent {
-    fails and identical(state, old state)
-  }
-
-  if so_far.check(state) is some(old_copy) { fail old_copy }
+fn run_round(edit state: studio.Studio, policy: Policy) -> studio.Round {
   state.run_round(folder.read_lines(), folder.read_config(), policy, today())
 }
 
 // Returns 1 if any row was refused. If a file can't be read, nothing is kept from any of them.
 fn receive(files: [cli.File]) -> u8 {
   var report = "", exit_code: u8 = 0
-  (_, written) = folder.change((edit state, _) => {
+  (_, written) = folder.change((edit state) => {
     in_game = Set.of(folder.read_lines().map(line => line.wording))
     for file in files {
       sheet = folder.read_returned(file.path())

@@ -283,15 +283,16 @@ test "an old copy of the ledger orders nothing, even once the sent files have be
   })
 }
 
-test "a ledger that lacks only a notice is an old copy too, though it can still receive" {
+test "a ledger that lacks only a notice is an old copy too, and receives nothing" {
   in_studio(() => {
     _ = output_of("order")
     backup = contents_of("ledger.json")
     write_file("lines.csv", first_draft.lines()[..2].join("\n"))
     _ = collect_post(Policy {})
     write_file("ledger.json", backup)
-    expect output_of("receive back.csv") == ["back.csv: 1 accepted, 1 outdated"]
-    expect output_of("status de").is_empty()
+    expect run_command("receive back.csv") == old_copy_refusal("notice 1")
+    expect contents_of("ledger.json") == backup
+    expect output_of("status de") == ["gate  away in order 1, as item 1"]
     expect run_command("order") == old_copy_refusal("notice 1")
   })
 }
@@ -674,15 +675,16 @@ test "a ledger from just before or after a run that fails can be put back, and n
     var sent = send_rewrite_files()
     for backup in [if is_from_before { before } else { after }, after] {
       write_file("ledger.json", backup)
-      _ = output_of("receive back.csv")
-      sent.append(send_rewrite_files())
-      if backup == before and contents_of("issued.json") != issued_before {
-        expect run_command("order --top-up") == old_copy_refusal("order 2")
-      } else {
-        _ = output_of("order --top-up")
-      }
+      is_old_copy = backup == before and contents_of("issued.json") != issued_before
+      for command in ["receive back.csv", "order --top-up"] {
+        if is_old_copy {
+          expect run_command(command) == old_copy_refusal("order 2")
+        } else {
+          _ = output_of(command)
+        }
 
-      sent.append(send_rewrite_files())
+        sent.append(send_rewrite_files())
+      }
     }
 
     expect sent.count(name => name == "order-0002-de.csv") == 1
@@ -801,16 +803,17 @@ test "whichever ledger is put back, nothing is sent twice, and only one that's b
 
       rows = turn.game.map(word => "{word.name},{word.name},\n")
       write_file("lines.csv", "id,text,context\n" + rows.join(""))
-      if turn.receives_first {
-        expect output_of("receive empty.csv") == ["empty.csv: no rows"]
-      }
-
       if known < names.size {
         before = contents_of("ledger.json")
         outcome = run_command("order --top-up")
         expect outcome.exit_code == 2 and outcome.stderr.ends_with("Is ledger.json an old copy?\n")
+        expect run_command("receive empty.csv") == outcome
         expect run_command("order --dry-run") == outcome and contents_of("ledger.json") == before
         continue
+      }
+
+      if turn.receives_first {
+        expect output_of("receive empty.csv") == ["empty.csv: no rows"]
       }
 
       for file in collect_post(Policy { may_top_up: true }) {
