@@ -1,10 +1,10 @@
 // Gathers and prices the work that a vendor hasn't been sent, and orders it if there's enough.
-import ./config { Vendor }
+import ./config { Minimum, Vendor }
 import ./faults
 import ./ledger { Item, Job, Ledger }
 import ./lines { Line, Wording }
 import ./memory { Match, Memory, Pair }
-import ./pricing { Band, Charge, Estimate, Work, words_in }
+import ./pricing { Band, Charge, Estimate, Percent, Work, words_in }
 import ./words
 
 // `reuse` is the earlier translation that earns the line its discount.
@@ -14,6 +14,22 @@ pub data Batch { vendor: Vendor, quotes: List<Quote>, estimate: Estimate }
 
 // The quotes are in the ledger, one after another, from `first_position`.
 pub data Order { number: Int, first_position: Size, batch: Batch }
+
+// What an order was placed on. It's kept, since the settings can change and the vendor can go.
+pub data Terms {
+  order: Int,
+  vendor: Text,
+  currency: Text,
+  minimum: Minimum,
+  cancel_fee: Percent,
+  charges: List<Charge>,
+}
+
+pub fn Order.terms(self) -> Terms {
+  Vendor { name, currency, minimum, cancel_fee, .. } = @batch.vendor
+  charges = @batch.estimate.charges
+  Terms { order: @number, vendor: name, currency, minimum, cancel_fee, charges }
+}
 
 pub fn Batch.words(self) -> Int { @quotes.sum(quote => quote.work.words) }
 

@@ -1,7 +1,7 @@
 // settings.json: who translates what, on which terms, and when a line is held back.
 import json { Json }
 import unicode
-import ./pricing { Discounts, Money, Rate }
+import ./pricing { Discounts, Money, Percent, Rate }
 
 // A file's whole name can have 255 bytes. An order that could never be written would stop every
 // run.
@@ -29,6 +29,7 @@ pub data Vendor {
   minimum: Minimum,
   rates: Map<Language, Rate>,
   discounts: Discounts = Discounts {},
+  cancel_fee: Percent = 0,
 }
 
 pub type Positive = Int where it >= 1

@@ -3,6 +3,7 @@ import error
 import file_details
 import io
 import json
+import ./batching { Terms }
 import ./config { Config }
 import ./documents { Address, Document }
 import ./history { History }
@@ -23,19 +24,26 @@ pub fn read_config() -> Config {
 
 pub fn read_returned(path: Path) -> Text { io.read_text(path) }
 
-data Saved { items: List<Item>, history: History, notices_sent: Int, unwritten: List<Document> }
+data Saved {
+  items: List<Item>,
+  history: History,
+  notices_sent: Int,
+  unwritten: List<Document>,
+  terms: List<Terms> = [],
+}
+
 Saved is json.Json { is_saved = true }
 
 fn encode(state: Studio) -> Text {
-  Studio { ledger, history, notices_sent, unwritten } = state
-  json.encode(Saved { items: ledger.items, history, notices_sent, unwritten })
+  Studio { ledger, history, notices_sent, unwritten, terms } = state
+  json.encode(Saved { items: ledger.items, history, notices_sent, unwritten, terms })
 }
 
 fn decode(contents: [u8]) -> Studio {
-  Saved { items, history, notices_sent, unwritten } = json.decode_saved<Saved>(contents)
+  Saved { items, history, notices_sent, unwritten, terms } = json.decode_saved<Saved>(contents)
   var ledger = Ledger()
   for item in take items { _ = ledger.add(item) }
-  Studio { ledger, history, notices_sent, unwritten }
+  Studio { ledger, history, notices_sent, unwritten, terms }
 }
 
 pub fn start_ledger() { io.save_new("ledger.json", encode(Studio {})) }

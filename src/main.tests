@@ -2,6 +2,7 @@
 import csv
 import json
 import server/scenarios { CommandResult, read_file, remove_file, run_command, write_file }
+import ./batching { Terms }
 import ./documents { Document }
 import ./history { History }
 import ./ledger { Item }
@@ -357,6 +358,7 @@ data LedgerFile {
   history: History,
   notices_sent: Int,
   unwritten: List<Document>,
+  terms: List<Terms>,
 }
 
 LedgerFile is json.Json
@@ -366,6 +368,20 @@ fn keep_unchecked(translations: [(Int, Text)]) {
   var file = json.decode<LedgerFile>(contents_of("ledger.json"))
   for (at, translation) in translations { file.items[at].progress = :returned(translation) }
   write_file("ledger.json", json.encode(file))
+}
+
+test "an order's terms are saved with it, and outlast a change of settings" {
+  in_studio(() => {
+    write_file("settings.json", settings.replace(`"rates"`, `"cancel_fee": 25, "rates"`))
+    _ = output_of("order")
+    write_file("settings.json", three_vendors)
+    _ = output_of("order --top-up")
+    kept = json.decode<LedgerFile>(contents_of("ledger.json")).terms
+    expect kept.map(it => "{it.order} {it.vendor} {it.currency} {it.minimum} {it.cancel_fee}")
+      == ["1 nordord SEK 10.00 25", "2 kotoba JPY 500.00 0", "3 sana EUR 5.00 0"]
+    expect kept[0].charges.map(row => "{row.language} {row.rate} {row.amount}")
+      == ["de 1.5000 16.50"]
+  })
 }
 
 test "a broken translation that was kept stops nothing, and isn't used until it's corrected" {

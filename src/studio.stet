@@ -1,6 +1,6 @@
 // All that's remembered between runs, and what one run of `order` does to it.
 import time { Date }
-import ./batching { Batch, Order }
+import ./batching { Batch, Order, Terms }
 import ./config { Config, Hold, Vendor }
 import ./documents { Action, Document, Notice }
 import ./history { History }
@@ -8,12 +8,14 @@ import ./ledger { Item, Job, Ledger, Progress, is_unneeded }
 import ./lines { Line }
 import ./words
 
-// `unwritten` has the documents that may not have been written as files yet.
+// `unwritten` has the documents that may not have been written as files yet. Orders from earlier
+// releases have no `terms`.
 pub data Studio {
   ledger: Ledger = Ledger(),
   history: History = History {},
   notices_sent: Int = 0,
   unwritten: List<Document> = [],
+  terms: List<Terms> = [],
 }
 
 pub data Policy { may_top_up: Bool = false, holds_back: Bool = true }
@@ -341,6 +343,7 @@ fn Studio.place_orders(
       :too_small(batch) => too_small.push(batch)
       :placed(order) => {
         @unwritten.append(documents.for_order(order))
+        @terms.push(order.terms())
         orders.push(order)
       }
     }
