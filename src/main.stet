@@ -3,6 +3,7 @@ import cli
 import error
 import io
 import time
+import ./accounts
 import ./folder
 import ./reports
 import ./returns
@@ -19,6 +20,7 @@ type Command =
   | receive(files: Files)    // check filled-in order sheets, and keep their translations
   | status(language: Text?)  // count the lines in each state, or list a language's unfinished ones
   | export(language: Text)   // print a language's finished lines as CSV
+  | account(order: Int)      // show what an order costs now
 
 type Files = List<cli.File> where it.size > 0
 
@@ -100,6 +102,7 @@ fn run(command: Command) -> u8 {
     :status(none) => print(overview())
     :status(some(language)) => print(reports.of_unfinished(statuses_in(language)))
     :export(language) => print(reports.of_finished(statuses_in(language)))
+    :account(number) => print(reports.of_account(accounts.of_order(folder.load_latest(), number)))
   }
 
   0

@@ -545,6 +545,99 @@ test "a line with no words is exported as it is, but only for a known language" 
   })
 }
 
+const two_vendors = `{"vendors": [`
+  + `{"name": "v", "currency": "SEK", "minimum": 10, "rates": {"de": 1.125, "fr": 1.5},`
+  + `"discounts": {"repeat": 70}, "cancel_fee": 25},`
+  + `{"name": "w", "currency": "EUR", "minimum": 3.5, "rates": {"ja": 0.18}}]}`
+
+const one_dearer_vendor = `{"vendors": [`
+  + `{"name": "v", "currency": "SEK", "minimum": 10, "rates": {"de": 2, "fr": 2},`
+  + `"discounts": {"repeat": 70}, "cancel_fee": 100}]}`
+
+const earlier_ledger = `{"items": [`
+  + `{"job": {"language": "de", "wording": {"text": "Nej", "context": ""}}, "line_id": "z",`
+  + `"vendor": "v", "order": 1, "work": {"words": 1, "band": "new"},`
+  + `"progress": {"returned": "Nein"}}],`
+  + `"history": {"by_id": {}}, "notices_sent": 0, "unwritten": []}`
+
+const six_lines = """
+  id,text,context
+  a,Ingen får gå in i staden efter mörkrets inbrott.,
+  b,"Välkommen hem, \{name}!",
+  c,Det här svärdet kostar %d guldmynt.,
+  d,Visst.,Smed
+  e,Visst.,Vakt
+  f,Vem går där?,
+  """
+
+const some_returned = """
+  item,context,text,translation
+  2,,Ingen får gå in i staden efter mörkrets inbrott.,Nachts darf niemand in die Stadt.
+  3,,"Välkommen hem, \{name}!","Willkommen zu Hause, \{name}!"
+  10,,Det här svärdet kostar %d guldmynt.,Cette épée coûte cher.
+  8,,Ingen får gå in i staden efter mörkrets inbrott.,Personne n'entre en ville après la nuit.
+  14,,Ingen får gå in i staden efter mörkrets inbrott.,日没後は誰も町に入れない。
+  17,Smed,Visst.,もちろん。
+  18,Vakt,Visst.,はいはい。
+  19,,Vem går där?,誰だ？
+  """
+
+// Order 1 is from an earlier release. Orders 2 and 3 are partly canceled and partly back, and their
+// vendors' settings have changed or gone. Order 4 is away.
+fn with_four_orders(scene: fn()) {
+  in_studio(() => {
+    write_file("ledger.json", earlier_ledger)
+    write_file("settings.json", two_vendors)
+    write_file("lines.csv", six_lines)
+    expect report_of("order")
+      == ["Order 2 to v: 42 words, 53.29 SEK", "Order 3 to w: 21 words, 3.78 EUR"]
+
+    write_file("settings.json", one_dearer_vendor)
+    kept = six_lines.lines().filter(line => not line.starts_with("b,")).join("\n")
+    write_file("lines.csv", kept.replace("Det här svärdet kostar %d guld", "Svärdet kostar %d "))
+    expect report_of("order") == [
+      "Notice 1 to v: cancel 4 items",
+      "Notice 2 to w: cancel 2 items",
+      "Order 4 to v: 6 words, 12.00 SEK",
+    ]
+
+    write_file("back.csv", some_returned)
+    expect run_command("receive back.csv").stdout.lines()[0]
+      == "back.csv: 6 accepted, 1 outdated, 1 refused"
+    scene()
+  })
+}
+
+test "an order's account splits its estimate, on the terms that it was placed on" {
+  with_four_orders(() => {
+    remove_file("settings.json")
+    remove_file("lines.csv")
+    expect output_of("account 2") == [
+      "language  band    state      words    SEK",
+      "de        new     delivered     11  12.38",
+      "de        new     away           4   4.50",
+      "de        new     canceled       5   1.41",
+      "de        repeat  away           1   0.34",
+      "fr        new     delivered      9  13.50",
+      "fr        new     away           4   6.00",
+      "fr        new     canceled       7   2.63",
+      "fr        repeat  away           1   0.45",
+      "total                           42  41.21",
+    ]
+    expect output_of("account 3") == [
+      "language  band    state      words   EUR",
+      "ja        new     delivered     13  2.34",
+      "ja        new     canceled       7  0.00",
+      "ja        repeat  delivered      1  0.18",
+      "top-up                              0.98",
+      "total                           21  3.50",
+    ]
+    expect run_command("account 5") == refusal("there's no order 5")
+    expect run_command("account 1")
+      == refusal("order 1 has no prices, since an earlier release placed it")
+  })
+}
+
 // Leaves one order away, and a rewrite that calls for a cancellation and another order.
 fn with_a_rewrite_pending(scene: fn()) {
   in_studio(() => {

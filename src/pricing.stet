@@ -80,6 +80,9 @@ fn price(words: Size, rate: Rate, discount: Percent) -> Money {
   Money.units(cents)
 }
 
+// The price of some of a row's words, rounded as the row's own is.
+pub fn Charge.price_of(self, words: Size) -> Money { price(words, @rate, @discount) }
+
 // Prices one language's work, with a row for each band that has any. Rounding whole bands, as a
 // vendor's invoice does, keeps thousands of short lines from adding up to an error.
 pub fn charges(language: Str, work: [Work], rate: Rate, discounts: Discounts) -> List<Charge> {

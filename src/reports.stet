@@ -2,6 +2,7 @@
 import csv
 import printf
 import unicode
+import ./accounts { Account, Stage }
 import ./batching { Batch }
 import ./documents { Address }
 import ./ledger { Refusal }
@@ -115,4 +116,27 @@ pub fn of_finished(statuses: [LineStatus]) -> Text {
   }
 
   writer.take_text()
+}
+
+pub fn of_account(account: Account) -> Text {
+  var rows: List<List<Text>> = [["language", "band", "state", "words", account.terms.currency]]
+  for row in account.rows {
+    shares = [
+      (Stage.delivered, row.words.delivered, row.delivered),
+      (Stage.away, row.words.away, row.away),
+      (Stage.canceled, row.words.canceled, row.fee),
+    ]
+    for (stage, words, amount) in shares {
+      if words == 0 { continue }
+      rows.push([row.charge.language, row.charge.work.band.name, stage.name, "{words}", "{amount}"])
+    }
+  }
+
+  if account.figures.top_up > 0 {
+    rows.push(["top-up", "", "", "", "{account.figures.top_up}"])
+  }
+
+  all_words = account.rows.sum(row => row.charge.work.words)
+  rows.push(["total", "", "", "{all_words}", "{account.figures.cost}"])
+  unicode.format_table(rows, [:left, :left, :left, :right, :right])
 }

@@ -1,0 +1,104 @@
+// What each order costs now, on the terms that it was placed on.
+import ./batching { Terms }
+import ./ledger { Item }
+import ./pricing { Charge, Money, Percent, TooLarge }
+import ./studio { Studio }
+
+pub type Stage = delivered | away | canceled
+
+// An item whose kept translation is broken is still to be delivered.
+fn stage_of(item: Item) -> Stage {
+  match item.progress {
+    :returned(_) if item.fault() is none => :delivered
+    :returned(_) | :away => :away
+    :canceled => :canceled
+  }
+}
+
+pub data Words { delivered: Size = 0, away: Size = 0, canceled: Size = 0 }
+
+// One row of an estimate, split by what became of its words.
+pub data Row { charge: Charge, words: Words, delivered: Money, away: Money, fee: Money }
+
+pub data Figures {
+  estimate: Money,
+  delivered: Money,
+  away: Money,
+  fees: Money,
+  top_up: Money,
+  cost: Money,
+}
+
+pub data Account { terms: Terms, rows: List<Row>, figures: Figures }
+
+pub type NoAccount = unknown(order: Int) | unpriced(order: Int) | edited(order: Int)
+
+pub NoAccount is Shown {
+  fn text(self) -> LogLine {
+    match self {
+      :unknown(order) => "there's no order {order}"
+      :unpriced(order) => "order {order} has no prices, since an earlier release placed it"
+      :edited(order) => "ledger.json: order {order} doesn't match its estimate"
+    }
+  }
+}
+
+pub fn of_order(state: Studio, order: Int) -> Account {
+  if not state.ledger.items.any(item => item.order == order) { fail NoAccount.unknown(order) }
+  terms = state.terms.first_where(kept => kept.order == order) else fail NoAccount.unpriced(order)
+  work_out(terms, state.ledger.items)
+}
+
+// `items` may have other orders' too.
+fn work_out(terms: Terms, items: [Item]) -> Account {
+  var rows = List<Row>()
+  for at, words in count_words(terms, items) {
+    rows.push(
+      split(terms.charges[at], words, terms.cancel_fee) else fail NoAccount.edited(terms.order)
+    )
+  }
+
+  estimate = pricing.estimate(terms.charges, terms.minimum).total
+  delivered = rows.sum(row => row.delivered)
+  away = rows.sum(row => row.away)
+  fees = rows.sum(row => row.fee)
+  charged = delivered + away + fees
+  is_all_canceled = rows.all(row => row.words.delivered == 0 and row.words.away == 0)
+  cost = if is_all_canceled { charged } else { max(charged, terms.minimum) }
+  figures = Figures { estimate, delivered, away, fees, top_up: cost - charged, cost }
+  Account { terms, rows, figures }
+}
+
+// Returns the order's words for each row of its estimate.
+fn count_words(terms: Terms, items: [Item]) -> List<Words> {
+  var counts = List.filled(terms.charges.size, Words {})
+  for item in items {
+    if item.order != terms.order { continue }
+    at = row_of(item, terms.charges) else fail NoAccount.edited(terms.order)
+    match stage_of(item) {
+      :delivered => counts[at].delivered += item.work.words
+      :away => counts[at].away += item.work.words
+      :canceled => counts[at].canceled += item.work.words
+    }
+  }
+
+  counts
+}
+
+fn row_of(item: Item, charges: [Charge]) -> Size? {
+  charges.find_where(row => row.work.band == item.work.band and row.language == item.job.language)
+}
+
+// Returns none unless these are the words that the row charges for. Each share is the difference
+// between two rounded prices, so rounding can't take the shares past the row's amount.
+fn split(charge: Charge, words: Words, cancel_fee: Percent) -> Row? {
+  if words.delivered + words.away + words.canceled != charge.work.words
+      or charge.price_of(charge.work.words) != charge.amount {
+    return none
+  }
+
+  delivered = charge.price_of(words.delivered)
+  uncanceled = charge.price_of(words.delivered + words.away)
+  fee = (charge.amount - uncanceled).mul_div(cancel_fee, 100, :half_up) else fail TooLarge {}
+  Row { charge, words, delivered, away: uncanceled - delivered, fee }
+}

@@ -1,0 +1,66 @@
+import ./batching
+import ./config
+import ./ledger { Ledger, Progress }
+import ./lines
+
+const settings = `{"vendors": [{"name": "v", "currency": "SEK", "minimum": 3,`
+  + `"rates": {"de": 1.125}, "cancel_fee": 25}]}`
+
+// Has one order, with an item of one word for each progress.
+fn studio_with(progress: [Progress], text: Str = settings) -> Studio {
+  game =
+    lines.parse("id,text,context\n" + List.filled_by(progress.size, n => "{n},{n},\n").join(""))
+  var placed = Ledger(), ledger = Ledger()
+  :placed(order) = batching.order_from(edit placed, game, config.parse(text).vendors[0], true)
+    else panic("there's work to order")
+  for at, item in placed.items { _ = ledger.add(Item { ..item, progress: progress[at] }) }
+  Studio { ledger, terms: [order.terms()] }
+}
+
+fn costs(progress: [Progress], text: Str = settings) -> Text {
+  Figures { delivered, away, fees, top_up, cost, .. } =
+    of_order(studio_with(progress, text), 1).figures
+  "{delivered} + {away} + {fees} + {top_up} = {cost}"
+}
+
+test "the shares of a row add up to its amount, though each would round up by itself" {
+  expect costs([:returned("Ja"), :away, :away, :away]) == "1.13 + 3.37 + 0.00 + 0.00 = 4.50"
+  expect costs([:returned("Ja"), :away, :away, :canceled], settings.replace(": 25", ": 100"))
+    == "1.13 + 2.25 + 1.12 + 0.00 = 4.50"
+}
+
+test "a fee is rounded half up, and there's none unless it's given" {
+  canceled = List.filled(4, Progress.canceled)
+  expect costs(canceled) == "0.00 + 0.00 + 1.13 + 0.00 = 1.13"
+  expect costs(canceled, settings.replace(`, "cancel_fee": 25`, ""))
+    == "0.00 + 0.00 + 0.00 + 0.00 = 0.00"
+}
+
+test "the minimum holds while any item isn't canceled, even a free one" {
+  expect costs([:away, :canceled, :canceled]) == "0.00 + 1.13 + 0.56 + 1.31 = 3.00"
+  expect costs([each(:away, :returned("Ja")), :canceled], settings.replace("1.125", "0"))
+    == "0.00 + 0.00 + 0.00 + 3.00 = 3.00"
+}
+
+test "an item whose kept translation is broken is away" {
+  expect costs([:returned(each("#NAME?", " ", "Ja %s"))]) == "0.00 + 1.13 + 0.00 + 1.87 = 3.00"
+}
+
+test "an order that's unknown, or from an earlier release, has no account" {
+  state = studio_with([:away])
+  expect of_order(state, each(-1, 0, 2)) fails NoAccount.unknown(_)
+  expect of_order(Studio { ..state, terms: [] }, 1) fails NoAccount.unpriced(1)
+}
+
+test "an order that was edited away from its estimate has no account" {
+  var state = studio_with([:away, :away])
+  edit row = state.terms[0].charges[0]
+  match each(0..4) {
+    0 => row.language = "fr"
+    1 => row.work.band = :close
+    2 => row.work.words = 3
+    else => row.amount = 2.24
+  }
+
+  expect of_order(state, 1) fails NoAccount.edited(1)
+}
