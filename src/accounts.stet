@@ -21,13 +21,30 @@ pub data Words { delivered: Size = 0, away: Size = 0, canceled: Size = 0 }
 pub data Row { charge: Charge, words: Words, delivered: Money, away: Money, fee: Money }
 
 pub data Figures {
-  estimate: Money,
-  delivered: Money,
-  away: Money,
-  fees: Money,
-  top_up: Money,
-  cost: Money,
+  estimate: Money = 0,
+  delivered: Money = 0,
+  away: Money = 0,
+  fees: Money = 0,
+  top_up: Money = 0,
+  cost: Money = 0,
+  invoiced: Money = 0,
+  due: Money = 0,
 }
+
+fn Figures.plus(self, other: Figures) -> Figures {
+  Figures {
+    estimate: add(@estimate, other.estimate),
+    delivered: add(@delivered, other.delivered),
+    away: add(@away, other.away),
+    fees: add(@fees, other.fees),
+    top_up: add(@top_up, other.top_up),
+    cost: add(@cost, other.cost),
+    invoiced: add(@invoiced, other.invoiced),
+    due: add(@due, other.due),
+  }
+}
+
+fn add(a: Money, b: Money) -> Money { a.checked_add(b) else fail TooLarge {} }
 
 pub data Account { terms: Terms, rows: List<Row>, figures: Figures }
 
@@ -45,8 +62,38 @@ pub NoAccount is Shown {
 
 pub fn of_order(state: Studio, order: Int) -> Account {
   if not state.ledger.items.any(item => item.order == order) { fail NoAccount.unknown(order) }
-  terms = state.terms.first_where(kept => kept.order == order) else fail NoAccount.unpriced(order)
+  terms = terms_of(state, order) else fail NoAccount.unpriced(order)
   work_out(terms, state.ledger.items)
+}
+
+fn terms_of(state: Studio, order: Int) -> Terms? {
+  state.terms.first_where(terms => terms.order == order)
+}
+
+// `totals` are by vendor and currency, and `unpriced` has each earlier release's order's vendor.
+pub data Overview {
+  accounts: List<Account> = [],
+  totals: Map<(Text, Text), Figures> = Map(),
+  unpriced: Map<Int, Text> = Map(),
+}
+
+pub fn of_all(state: Studio) -> Overview {
+  var overview = Overview {}
+
+  // An order's items are added to the ledger together.
+  for items in state.ledger.items.chunks_by(item => item.order).sorted_by(run => run[0].order) {
+    terms = terms_of(state, items[0].order) else {
+      overview.unpriced[items[0].order] = items[0].vendor
+      continue
+    }
+
+    account = work_out(terms, items)
+    edit total = overview.totals.get_or_insert((terms.vendor, terms.currency), Figures {})
+    total = total.plus(account.figures)
+    overview.accounts.push(account)
+  }
+
+  overview
 }
 
 // `items` may have other orders' too.
@@ -65,7 +112,8 @@ fn work_out(terms: Terms, items: [Item]) -> Account {
   charged = delivered + away + fees
   is_all_canceled = rows.all(row => row.words.delivered == 0 and row.words.away == 0)
   cost = if is_all_canceled { charged } else { max(charged, terms.minimum) }
-  figures = Figures { estimate, delivered, away, fees, top_up: cost - charged, cost }
+  due = if rows.any(row => row.words.away > 0) { delivered } else { cost }
+  figures = Figures { estimate, delivered, away, fees, top_up: cost - charged, cost, due }
   Account { terms, rows, figures }
 }
 

@@ -42,6 +42,13 @@ test "the minimum holds while any item isn't canceled, even a free one" {
     == "0.00 + 0.00 + 0.00 + 3.00 = 3.00"
 }
 
+test "only what's delivered is due while any item is away, even a free one" {
+  free = settings.replace("1.125", "0")
+  expect of_order(studio_with([:returned("Ja"), :canceled, :away]), 1).figures.due == 1.13
+  expect of_order(studio_with([:returned("Ja"), :away], free), 1).figures.due == 0
+  expect of_order(studio_with([:returned("Ja"), :canceled], free), 1).figures.due == 3
+}
+
 test "an item whose kept translation is broken is away" {
   expect costs([:returned(each("#NAME?", " ", "Ja %s"))]) == "0.00 + 1.13 + 0.00 + 1.87 = 3.00"
 }

@@ -20,7 +20,7 @@ type Command =
   | receive(files: Files)    // check filled-in order sheets, and keep their translations
   | status(language: Text?)  // count the lines in each state, or list a language's unfinished ones
   | export(language: Text)   // print a language's finished lines as CSV
-  | account(order: Int)      // show what an order costs now
+  | account(order: Int?)     // show what each order costs and what's due, or one in detail
 
 type Files = List<cli.File> where it.size > 0
 
@@ -92,6 +92,13 @@ fn statuses_in(language: Str) -> List<status.LineStatus> {
   status.of_all(folder.load(), folder.read_lines(), language, settings.hold, today())
 }
 
+fn statement(state: studio.Studio, order_number: Int?) -> Text {
+  match order_number {
+    some(number) => reports.of_account(accounts.of_order(state, number))
+    none => reports.of_overview(accounts.of_all(state))
+  }
+}
+
 fn today() -> time.Date { time.date(Clock.now()) }
 
 fn run(command: Command) -> u8 {
@@ -102,7 +109,7 @@ fn run(command: Command) -> u8 {
     :status(none) => print(overview())
     :status(some(language)) => print(reports.of_unfinished(statuses_in(language)))
     :export(language) => print(reports.of_finished(statuses_in(language)))
-    :account(number) => print(reports.of_account(accounts.of_order(folder.load_latest(), number)))
+    :account(number) => print(statement(folder.load_latest(), number))
   }
 
   0

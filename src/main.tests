@@ -638,6 +638,34 @@ test "an order's account splits its estimate, on the terms that it was placed on
   })
 }
 
+test "each vendor and currency has its own total, and an earlier release's order is only named" {
+  with_four_orders(() => {
+    write_file("settings.json", one_dearer_vendor.replace("SEK", "NOK"))
+    write_file("lines.csv", "{contents_of("lines.csv")}\ng,Stanna där du är!,")
+    _ = output_of("order")
+    expect output_of("account") == [
+      "order  vendor  currency  estimate  delivered   away  fees  top-up   cost  invoiced    due",
+      "2      v       SEK          53.29      25.88  11.29  4.04    0.00  41.21      0.00  25.88",
+      "3      w       EUR           3.78       2.52   0.00  0.00    0.98   3.50      0.00   3.50",
+      "4      v       SEK          12.00       0.00  12.00  0.00    0.00  12.00      0.00   0.00",
+      "5      v       NOK          16.00       0.00  16.00  0.00    0.00  16.00      0.00   0.00",
+      "total  v       SEK          65.29      25.88  23.29  4.04    0.00  53.21      0.00  25.88",
+      "total  w       EUR           3.78       2.52   0.00  0.00    0.98   3.50      0.00   3.50",
+      "total  v       NOK          16.00       0.00  16.00  0.00    0.00  16.00      0.00   0.00",
+      "Order 1 to v has no prices",
+    ]
+  })
+}
+
+test "with no priced orders, the account's table has only its header" {
+  header = "order  vendor  currency  estimate  delivered  away  fees  top-up  cost  invoiced  due"
+  in_studio(() => {
+    expect output_of("account") == [header]
+    write_file("ledger.json", earlier_ledger)
+    expect output_of("account") == [header, "Order 1 to v has no prices"]
+  })
+}
+
 // Leaves one order away, and a rewrite that calls for a cancellation and another order.
 fn with_a_rewrite_pending(scene: fn()) {
   in_studio(() => {

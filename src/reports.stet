@@ -2,7 +2,7 @@
 import csv
 import printf
 import unicode
-import ./accounts { Account, Stage }
+import ./accounts { Account, Figures, Overview, Stage }
 import ./batching { Batch }
 import ./documents { Address }
 import ./ledger { Refusal }
@@ -139,4 +139,34 @@ pub fn of_account(account: Account) -> Text {
   all_words = account.rows.sum(row => row.charge.work.words)
   rows.push(["total", "", "", "{all_words}", "{account.figures.cost}"])
   unicode.format_table(rows, [:left, :left, :left, :right, :right])
+}
+
+const overview_columns: List<Text> = [
+  "order", "vendor", "currency", "estimate", "delivered", "away", "fees", "top-up", "cost",
+  "invoiced", "due",
+]
+
+pub fn of_overview(overview: Overview) -> Text {
+  var rows: List<List<Text>> = [overview_columns]
+  for Account { terms, figures, .. } in overview.accounts {
+    rows.push(overview_row("{terms.order}", terms.vendor, terms.currency, figures))
+  }
+
+  for (vendor, currency), figures in overview.totals {
+    rows.push(overview_row("total", vendor, currency, figures))
+  }
+
+  alignments = List.filled(3, unicode.Align.left) + List.filled(8, unicode.Align.right)
+  unpriced = overview.unpriced.map((order, vendor) => "Order {order} to {vendor} has no prices\n")
+  unicode.format_table(rows, alignments) + unpriced.join("")
+}
+
+fn overview_row(heading: Str, vendor: Str, currency: Str, figures: Figures) -> List<Text> {
+  Figures { estimate, delivered, away, fees, top_up, cost, invoiced, due } = figures
+  var row: List<Text> = [heading, vendor, currency]
+  for amount in [estimate, delivered, away, fees, top_up, cost, invoiced, due] {
+    row.push("{amount}")
+  }
+
+  row
 }
