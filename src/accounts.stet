@@ -1,5 +1,6 @@
-// What each order costs now, on the terms that it was placed on.
+// What each order costs now, on the terms that it was placed on, and what's due for it.
 import ./batching { Terms }
+import ./invoices { Amount, Entry }
 import ./ledger { Item }
 import ./pricing { Charge, Money, Percent, TooLarge }
 import ./studio { Studio }
@@ -46,7 +47,7 @@ fn Figures.plus(self, other: Figures) -> Figures {
 
 fn add(a: Money, b: Money) -> Money { a.checked_add(b) else fail TooLarge {} }
 
-pub data Account { terms: Terms, rows: List<Row>, figures: Figures }
+pub data Account { terms: Terms, rows: List<Row>, invoices: Map<Text, Amount>, figures: Figures }
 
 pub type NoAccount = unknown(order: Int) | unpriced(order: Int) | edited(order: Int)
 
@@ -63,7 +64,7 @@ pub NoAccount is Shown {
 pub fn of_order(state: Studio, order: Int) -> Account {
   if not state.ledger.items.any(item => item.order == order) { fail NoAccount.unknown(order) }
   terms = terms_of(state, order) else fail NoAccount.unpriced(order)
-  work_out(terms, state.ledger.items)
+  work_out(terms, state.ledger.items, state.invoices)
 }
 
 fn terms_of(state: Studio, order: Int) -> Terms? {
@@ -87,7 +88,7 @@ pub fn of_all(state: Studio) -> Overview {
       continue
     }
 
-    account = work_out(terms, items)
+    account = work_out(terms, items, state.invoices)
     edit total = overview.totals.get_or_insert((terms.vendor, terms.currency), Figures {})
     total = total.plus(account.figures)
     overview.accounts.push(account)
@@ -96,8 +97,22 @@ pub fn of_all(state: Studio) -> Overview {
   overview
 }
 
-// `items` may have other orders' too.
-fn work_out(terms: Terms, items: [Item]) -> Account {
+// `due` is what the invoice leaves due, or would.
+pub data Receipt { entry: Entry, due: Money, currency: Text }
+pub data Overbilled { refused: Receipt }
+
+pub fn record(edit state: Studio, entry: Entry) -> Receipt {
+  account = of_order(state, entry.order)
+  increase = entry.amount - (account.invoices.get(entry.reference) else 0)
+  due = add(account.figures.due, -increase)
+  receipt = Receipt { entry, due, currency: account.terms.currency }
+  if increase > 0 and due < 0 { fail Overbilled { refused: receipt } }
+  if increase != 0 { state.invoices.push(entry) }
+  receipt
+}
+
+// `items` and `entries` may have other orders' too.
+fn work_out(terms: Terms, items: [Item], entries: [Entry]) -> Account {
   var rows = List<Row>()
   for at, words in count_words(terms, items) {
     rows.push(
@@ -112,9 +127,16 @@ fn work_out(terms: Terms, items: [Item]) -> Account {
   charged = delivered + away + fees
   is_all_canceled = rows.all(row => row.words.delivered == 0 and row.words.away == 0)
   cost = if is_all_canceled { charged } else { max(charged, terms.minimum) }
-  due = if rows.any(row => row.words.away > 0) { delivered } else { cost }
-  figures = Figures { estimate, delivered, away, fees, top_up: cost - charged, cost, due }
-  Account { terms, rows, figures }
+
+  billed = invoices.for_order(entries, terms.order)
+  var invoiced: Money = 0
+  for amount in billed.values() { invoiced = add(invoiced, amount) }
+  payable = if rows.any(row => row.words.away > 0) { delivered } else { cost }
+
+  top_up = cost - charged
+  due = payable - invoiced
+  figures = Figures { estimate, delivered, away, fees, top_up, cost, invoiced, due }
+  Account { terms, rows, invoices: billed, figures }
 }
 
 // Returns the order's words for each row of its estimate.

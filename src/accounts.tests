@@ -71,3 +71,32 @@ test "an order that was edited away from its estimate has no account" {
 
   expect of_order(state, 1) fails NoAccount.edited(1)
 }
+
+fn Studio.bill(edit self, reference: Str, amount: Amount) -> Text {
+  receipt = record(edit self, Entry { order: 1, reference, amount }) catch Overbilled(over) {
+    return "refused {over.refused.due}"
+  }
+
+  "recorded {receipt.due}"
+}
+
+test "invoices are accepted up to what's due, and the same one again changes nothing" {
+  var state = studio_with([:returned("Ja"), :canceled])
+  expect state.bill("A", 2) == "recorded 1.00"
+  expect state.bill("B", 1.01) == "refused -0.01"
+  expect state.bill("B", 1) == "recorded 0.00"
+  expect state.bill("B", 1) == "recorded 0.00"
+  expect state.bill("C", 0) == "recorded 0.00"
+  expect state.invoices.size == 2
+}
+
+test "once a reinstatement has made due negative, an invoice can be lowered but not raised" {
+  var state = studio_with([:returned("Ja"), :canceled])
+  expect state.bill("A", 3) == "recorded 0.00"
+  state.ledger.reinstate(1)
+  expect state.bill("A", 3) == "recorded -1.87"
+  expect state.bill("A", 2) == "recorded -0.87"
+  expect state.bill("A", 2.01) == "refused -0.88"
+  expect state.bill("B", Money.units(Int.max_value())) fails TooLarge {}
+  expect state.bill("A", 0) == "recorded 1.13"
+}

@@ -7,6 +7,7 @@ import ./batching { Terms }
 import ./config { Config }
 import ./documents { Address, Document }
 import ./history { History }
+import ./invoices { Entry }
 import ./issued { Issued }
 import ./ledger { Item, Ledger }
 import ./lines { Line }
@@ -30,20 +31,22 @@ data Saved {
   notices_sent: Int,
   unwritten: List<Document>,
   terms: List<Terms> = [],
+  invoices: List<Entry> = [],
 }
 
 Saved is json.Json { is_saved = true }
 
 fn encode(state: Studio) -> Text {
-  Studio { ledger, history, notices_sent, unwritten, terms } = state
-  json.encode(Saved { items: ledger.items, history, notices_sent, unwritten, terms })
+  Studio { ledger, history, notices_sent, unwritten, terms, invoices } = state
+  json.encode(Saved { items: ledger.items, history, notices_sent, unwritten, terms, invoices })
 }
 
 fn decode(contents: [u8]) -> Studio {
-  Saved { items, history, notices_sent, unwritten, terms } = json.decode_saved<Saved>(contents)
+  Saved { items, history, notices_sent, unwritten, terms, invoices } =
+    json.decode_saved<Saved>(contents)
   var ledger = Ledger()
   for item in take items { _ = ledger.add(item) }
-  Studio { ledger, history, notices_sent, unwritten, terms }
+  Studio { ledger, history, notices_sent, unwritten, terms, invoices }
 }
 
 pub fn start_ledger() { io.save_new("ledger.json", encode(Studio {})) }

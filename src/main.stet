@@ -5,6 +5,7 @@ import io
 import time
 import ./accounts
 import ./folder
+import ./invoices
 import ./reports
 import ./returns
 import ./status
@@ -21,6 +22,8 @@ type Command =
   | status(language: Text?)  // count the lines in each state, or list a language's unfinished ones
   | export(language: Text)   // print a language's finished lines as CSV
   | account(order: Int?)     // show what each order costs and what's due, or one in detail
+  // record what a vendor has billed for an order, if that much is due
+  | invoice(order: Int, reference: cli.AnyText, amount: Text)
 
 type Files = List<cli.File> where it.size > 0
 
@@ -74,6 +77,19 @@ fn receive(files: [cli.File]) -> u8 {
   exit_code
 }
 
+// Returns 1 if the invoice was refused.
+fn invoice(entry: invoices.Entry) -> u8 {
+  (receipt, written) = folder.change(
+    (edit state) => accounts.record(edit state, entry)
+  ) catch accounts.Overbilled(over) {
+    print(reports.of_refused(over.refused))
+    return 1
+  }
+
+  print(reports.of_recorded(receipt) + reports.of_written(written))
+  0
+}
+
 fn overview() -> Text {
   state = folder.load()
   current = folder.read_lines()
@@ -110,6 +126,8 @@ fn run(command: Command) -> u8 {
     :status(some(language)) => print(reports.of_unfinished(statuses_in(language)))
     :export(language) => print(reports.of_finished(statuses_in(language)))
     :account(number) => print(statement(folder.load_latest(), number))
+    :invoice(number, reference, amount) =>
+      return invoice(invoices.parse(number, reference.text(), amount))
   }
 
   0

@@ -5,6 +5,7 @@ import server/scenarios { CommandResult, read_file, remove_file, run_command, wr
 import ./batching { Terms }
 import ./documents { Document }
 import ./history { History }
+import ./invoices { Entry }
 import ./ledger { Item }
 import ./model { Model, Step }
 
@@ -359,6 +360,7 @@ data LedgerFile {
   notices_sent: Int,
   unwritten: List<Document>,
   terms: List<Terms>,
+  invoices: List<Entry>,
 }
 
 LedgerFile is json.Json
@@ -663,6 +665,53 @@ test "with no priced orders, the account's table has only its header" {
     expect output_of("account") == [header]
     write_file("ledger.json", earlier_ledger)
     expect output_of("account") == [header, "Order 1 to v has no prices"]
+  })
+}
+
+test "an invoice is recorded only if that much is due" {
+  with_four_orders(() => {
+    expect output_of("invoice 2 F-17 20") == ["Recorded invoice F-17 for order 2: due is 5.88 SEK"]
+    before = (contents_of("ledger.json"), contents_of("issued.json"))
+    expect output_of("invoice 2 F-17 20") == ["Recorded invoice F-17 for order 2: due is 5.88 SEK"]
+    expect run_command("invoice 2 F-18 5.89") == CommandResult {
+      exit_code: 1,
+      stdout: "Refused invoice F-18 for order 2: due would be -0.01 SEK\n",
+    }
+
+    expect output_of("account") == [
+      "order  vendor  currency  estimate  delivered   away  fees  top-up   cost  invoiced   due",
+      "2      v       SEK          53.29      25.88  11.29  4.04    0.00  41.21     20.00  5.88",
+      "3      w       EUR           3.78       2.52   0.00  0.00    0.98   3.50      0.00  3.50",
+      "4      v       SEK          12.00       0.00  12.00  0.00    0.00  12.00      0.00  0.00",
+      "total  v       SEK          65.29      25.88  23.29  4.04    0.00  53.21     20.00  5.88",
+      "total  w       EUR           3.78       2.52   0.00  0.00    0.98   3.50      0.00  3.50",
+      "Order 1 to v has no prices",
+    ]
+    expect output_of("account 2")[9..]
+      == ["total                           42  41.21", "Invoice F-17: 20.00 SEK"]
+    expect (contents_of("ledger.json"), contents_of("issued.json")) == before
+
+    expect output_of("invoice 3 F-17 3.5") == ["Recorded invoice F-17 for order 3: due is 0.00 EUR"]
+  })
+}
+
+test "an unknown order, or a bad reference or amount, records nothing" {
+  with_four_orders(() => {
+    before = contents_of("ledger.json")
+    for operands in ["5 F 1", "1 F 0", "x F 1", "2 '' 1", "2 ' ' 1", "2 F -1", "2 F 1.001", "2 F"] {
+      outcome = run_command("invoice {operands}")
+      expect (outcome.exit_code, outcome.stdout) == (2, "")
+    }
+
+    expect contents_of("ledger.json") == before
+  })
+}
+
+test "a reference may start with a dash, and can't add a line to a report" {
+  with_four_orders(() => {
+    expect output_of("invoice 3 '-A\nB' 1")
+      == ["Recorded invoice -A\u{fffd}B for order 3: due is 2.50 EUR"]
+    expect output_of("account 3")[6..] == ["Invoice -A\u{fffd}B: 1.00 EUR"]
   })
 }
 

@@ -2,7 +2,7 @@
 import csv
 import printf
 import unicode
-import ./accounts { Account, Figures, Overview, Stage }
+import ./accounts { Account, Figures, Overview, Receipt, Stage }
 import ./batching { Batch }
 import ./documents { Address }
 import ./ledger { Refusal }
@@ -138,7 +138,20 @@ pub fn of_account(account: Account) -> Text {
 
   all_words = account.rows.sum(row => row.charge.work.words)
   rows.push(["total", "", "", "{all_words}", "{account.figures.cost}"])
-  unicode.format_table(rows, [:left, :left, :left, :right, :right])
+  billed = account.invoices.map((reference, amount) => {
+    "Invoice {printf.replace_control_chars(reference)}: {amount} {account.terms.currency}\n"
+  })
+
+  unicode.format_table(rows, [:left, :left, :left, :right, :right]) + billed.join("")
+}
+
+pub fn of_recorded(receipt: Receipt) -> Text { invoice_line("Recorded", receipt, "is") }
+pub fn of_refused(receipt: Receipt) -> Text { invoice_line("Refused", receipt, "would be") }
+
+fn invoice_line(lead: Str, receipt: Receipt, verb: Str) -> Text {
+  reference = printf.replace_control_chars(receipt.entry.reference)
+  "{lead} invoice {reference} for order {receipt.entry.order}: "
+    + "due {verb} {receipt.due} {receipt.currency}\n"
 }
 
 const overview_columns: List<Text> = [

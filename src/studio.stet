@@ -4,6 +4,7 @@ import ./batching { Batch, Order, Terms }
 import ./config { Config, Hold, Vendor }
 import ./documents { Action, Document, Notice }
 import ./history { History }
+import ./invoices { Entry }
 import ./ledger { Item, Job, Ledger, Progress, is_unneeded }
 import ./lines { Line }
 import ./words
@@ -16,6 +17,7 @@ pub data Studio {
   notices_sent: Int = 0,
   unwritten: List<Document> = [],
   terms: List<Terms> = [],
+  invoices: List<Entry> = [],
 }
 
 pub data Policy { may_top_up: Bool = false, holds_back: Bool = true }
