@@ -75,8 +75,8 @@
 - After a crash or a failure, the next of those three puts the rest of that run's files in the
   outbox, and none that were there already. One file can still come twice, under the same name, if
   a power cut undoes its move, or if a run stops while moving it to an outbox on another disk.
-- `account` writes nothing, unless the ledger has an invoice that issued.json lacks, as it may after
-  a crash. Then it first finishes that run's work, so that no invoice it shows can be lost unnoticed.
+- `account` writes nothing, unless a run of `invoice` stopped partway. Then it first finishes that
+  run's work, so that no invoice it shows can be lost unnoticed.
 - `order` stops if ledger.json is missing, or if a new file's name is already taken in the outbox or
   in ledger.pending.
 - A crash never makes ledger.json look like an old copy. `status` and `export` work on an old copy.

@@ -107,7 +107,11 @@ pub fn record(edit state: Studio, entry: Entry) -> Receipt {
   due = add(account.figures.due, -increase)
   receipt = Receipt { entry, due, currency: account.terms.currency }
   if increase > 0 and due < 0 { fail Overbilled { refused: receipt } }
-  if increase != 0 { state.invoices.push(entry) }
+  if increase != 0 {
+    state.invoices.push(entry)
+    state.has_unconfirmed_invoice = true
+  }
+
   receipt
 }
 

@@ -32,21 +32,31 @@ data Saved {
   unwritten: List<Document>,
   terms: List<Terms> = [],
   invoices: List<Entry> = [],
+  has_unconfirmed_invoice: Bool = false,
 }
 
 Saved is json.Json { is_saved = true }
 
 fn encode(state: Studio) -> Text {
-  Studio { ledger, history, notices_sent, unwritten, terms, invoices } = state
-  json.encode(Saved { items: ledger.items, history, notices_sent, unwritten, terms, invoices })
+  Studio { ledger, history, notices_sent, unwritten, terms, invoices, has_unconfirmed_invoice } =
+    state
+  json.encode(Saved {
+    items: ledger.items,
+    history,
+    notices_sent,
+    unwritten,
+    terms,
+    invoices,
+    has_unconfirmed_invoice,
+  })
 }
 
 fn decode(contents: [u8]) -> Studio {
-  Saved { items, history, notices_sent, unwritten, terms, invoices } =
+  Saved { items, history, notices_sent, unwritten, terms, invoices, has_unconfirmed_invoice } =
     json.decode_saved<Saved>(contents)
   var ledger = Ledger()
   for item in take items { _ = ledger.add(item) }
-  Studio { ledger, history, notices_sent, unwritten, terms, invoices }
+  Studio { ledger, history, notices_sent, unwritten, terms, invoices, has_unconfirmed_invoice }
 }
 
 pub fn start_ledger() { io.save_new("ledger.json", encode(Studio {})) }
@@ -87,11 +97,12 @@ pub fn load_latest() -> Studio {
   // A reader has no lock. In this order, another run can't make the ledger look old to it.
   claim before load() { read_issued returned _ }
 
-  // It has every order and notice that was issued.
+  // It has every order and notice that was issued, and every invoice and change to one.
   claim if succeeds {
     last read_issued returned record
       and record.last_order <= result.ledger.last_order()
       and record.last_notice <= result.notices_sent
+      and record.invoices.is_prefix_of(result.invoices)
   }
 
   so_far = read_issued()
@@ -157,7 +168,8 @@ pub fn change<T, E>(action: fn(edit Studio) -> T fails E) -> (T, List<Address>) 
 
   owed = replace(edit state.unwritten, [])
   for document in owed { write_pending(document) }
-  if not owed.is_empty() {
+  was_unconfirmed = replace(edit state.has_unconfirmed_invoice, false)
+  if was_unconfirmed or not owed.is_empty() {
     save(state)
     save_issued(issued.of(state))
   }

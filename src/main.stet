@@ -108,6 +108,16 @@ fn statuses_in(language: Str) -> List<status.LineStatus> {
   status.of_all(folder.load(), folder.read_lines(), language, settings.hold, today())
 }
 
+fn account(order_number: Int?) -> Text {
+  state = folder.load_latest()
+  if not state.has_unconfirmed_invoice { return statement(state, order_number) }
+
+  // An old copy of the ledger could still lose the invoice unnoticed, and whoever sees it here
+  // won't record it again. So the work of the run that stopped is finished first.
+  (text, written) = folder.change((edit latest) => statement(latest, order_number))
+  text + reports.of_written(written)
+}
+
 fn statement(state: studio.Studio, order_number: Int?) -> Text {
   match order_number {
     some(number) => reports.of_account(accounts.of_order(state, number))
@@ -125,7 +135,7 @@ fn run(command: Command) -> u8 {
     :status(none) => print(overview())
     :status(some(language)) => print(reports.of_unfinished(statuses_in(language)))
     :export(language) => print(reports.of_finished(statuses_in(language)))
-    :account(number) => print(statement(folder.load_latest(), number))
+    :account(number) => print(account(number))
     :invoice(number, reference, amount) =>
       return invoice(invoices.parse(number, reference.text(), amount))
   }

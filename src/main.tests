@@ -715,6 +715,94 @@ test "a reference may start with a dash, and can't add a line to a report" {
   })
 }
 
+// Leaves one order delivered, with 16.50 SEK due.
+fn with_an_order_delivered(scene: fn()) {
+  in_studio(() => {
+    _ = output_of("order")
+    _ = output_of("receive back.csv")
+    scene()
+  })
+}
+
+fn lost_invoice_refusal(invoice: Str) -> CommandResult {
+  refusal(
+    "invoice {invoice} for order 1 was recorded here, but isn't in the ledger. "
+      + "Is ledger.json an old copy?"
+  )
+}
+
+test "a ledger that lacks an invoice, or a change to one, is an old copy" {
+  (reference, amount) = each(("B", "6.50"), ("A", "9.00"), ("A", "0.00"))
+  with_an_order_delivered(() => {
+    _ = output_of("invoice 1 A 10")
+    backup = contents_of("ledger.json")
+    _ = output_of("invoice 1 {reference} {amount}")
+    write_file("ledger.json", backup)
+    for command in [
+      "invoice 1 C 1", "account", "account 1", "receive back.csv", "order --dry-run", "order",
+    ] {
+      expect run_command(command) == lost_invoice_refusal("{reference} of {amount}")
+    }
+
+    expect contents_of("ledger.json") == backup
+    remove_file("issued.json")
+    expect output_of("account 1")[3..] == ["Invoice A: 10.00 SEK"]
+    expect read_file("issued.json") is none
+  })
+}
+
+test "a ledger that lacks an order has no account, and takes no invoice" {
+  with_an_order_delivered(() => {
+    backup = contents_of("ledger.json")
+    rewrite("staden", "byn")
+    _ = output_of("order --top-up")
+    write_file("ledger.json", backup)
+    expect run_command(each("account", "account 1", "invoice 1 A 1")) == old_copy_refusal("order 2")
+  })
+}
+
+test "a ledger with as many invoices, but other ones, is an old copy" {
+  with_an_order_delivered(() => {
+    (before, issued_before) = (contents_of("ledger.json"), contents_of("issued.json"))
+    _ = output_of("invoice 1 A 10")
+    other = contents_of("ledger.json")
+    write_file("ledger.json", before)
+    write_file("issued.json", issued_before)
+    _ = output_of("invoice 1 B 10")
+    write_file("ledger.json", other)
+    expect run_command("account") == lost_invoice_refusal("B of 10.00")
+  })
+}
+
+test "whatever fails, an invoice is recorded once or not at all" {
+  with_an_order_delivered(() => {
+    scenarios.check_all_or_nothing("invoice 1 A 10", reads: ["account 1"])
+  })
+}
+
+test "whatever fails, an invoice that any command has shown isn't lost to an old copy" {
+  next = each("status", "account 1", "invoice 1 A 10")
+  with_an_order_delivered(() => {
+    backup = contents_of("ledger.json")
+    first = simulate(() => run_command("invoice 1 A 10"))
+    shown = (first.stdout + output_of(next).join("\n")).lower_ascii()
+    write_file("ledger.json", backup)
+    if shown.contains("invoice a") {
+      expect run_command("account") == lost_invoice_refusal("A of 10.00")
+    }
+  })
+}
+
+test "of two invoices at once, neither is lost, and only what's due is accepted" {
+  second = each("invoice 1 B 6.50", "invoice 1 B 6.51", "invoice 1 A 5", "receive back.csv")
+  with_an_order_delivered(() => scenarios.check_concurrent("invoice 1 A 10", second))
+}
+
+test "an account that's read while an invoice is recorded is from before or after it" {
+  (first, second) = each(("account", "invoice 1 A 10"), ("invoice 1 A 10", "account"))
+  with_an_order_delivered(() => scenarios.check_concurrent(first, second))
+}
+
 // Leaves one order away, and a rewrite that calls for a cancellation and another order.
 fn with_a_rewrite_pending(scene: fn()) {
   in_studio(() => {
