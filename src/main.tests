@@ -1049,6 +1049,15 @@ test "a whole history of commands does just what the model says" (steps: Steps) 
       write_file("back.csv", sheet)
       expect run_command("receive back.csv").exit_code == if is_faulty { 1 } else { 0 }
       expect_progress_as_in(plain)
+      if step.bill is some(bill) and plain.orders > 0 {
+        (order, amount, answer) = plain.invoice(bill)
+        expect run_command("invoice {order} {bill.reference.name} {amount}") == CommandResult {
+          exit_code: if answer.starts_with("Refused") { 1 } else { 0 },
+          stdout: answer,
+        }
+      }
+
+      expect rows_of("account")[1..] == plain.overview()
     }
   })
 }

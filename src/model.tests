@@ -3,11 +3,14 @@
 // through the command line.
 import csv
 import time { Date }
+import ./accounts
 import ./config
 import ./documents { Document }
 import ./faults { Fault }
+import ./invoices
 import ./ledger { Ledger }
 import ./lines { Line, Wording }
+import ./reports
 import ./returns
 import ./status { Status }
 import ./studio { Policy, Studio }
@@ -52,11 +55,12 @@ fn Vendor.discount(self, band: Str) -> Int {
   }
 }
 
-// When a line is held, and who has which languages. The settings can change at any time.
-pub table Lineup | changes: Int | days: Int {
-  usual          | 2            | 4
-  french_moved   | 3            | 9
-  german_dropped | 1            | 2
+// When a line is held, who has which languages, and what canceling costs. The settings can change
+// at any time.
+pub table Lineup | changes: Int | days: Int | cancel_fee: Int {
+  usual          | 2            | 4         | 25
+  french_moved   | 3            | 9         | 100
+  german_dropped | 1            | 2         | 0
 }
 
 fn Lineup.vendors(self) -> List<(Vendor, List<Language>)> {
@@ -74,7 +78,7 @@ pub fn Lineup.settings(self) -> Text {
     rates = languages.map(language => "\"{language.name}\": {rate_text(language)}").join(", ")
     """
       \{"name": "{vendor.name}", "currency": "SEK", "minimum": {money(vendor.minimum)},
-       "rates": \{{rates}},
+       "rates": \{{rates}}, "cancel_fee": {@cancel_fee},
        "discounts": \{"similar": {vendor.similar}, "close": {vendor.close},
                      "exact": {vendor.exact}, "repeat": {vendor.repeat}}}
       """
@@ -84,7 +88,9 @@ pub fn Lineup.settings(self) -> Text {
   "\{\"hold\": {hold}, \"vendors\": [{vendors.join(", ")}]}"
 }
 
-fn money(cents: Int) -> Text { "{cents / 100}.{(cents % 100).zero_pad(2)}" }
+fn money(cents: Int) -> Text {
+  "{if cents < 0 { "-" } else { "" }}{cents.abs() / 100}.{(cents.abs() % 100).zero_pad(2)}"
+}
 
 fn rate_text(language: Language) -> Text {
   "{language.rate / 10_000}.{(language.rate % 10_000).zero_pad(4)}"
@@ -99,7 +105,11 @@ pub data Step {
   unchecked: List<(u8, Care)>,
   policy: Policy?,
   returned: List<(u8, Care)>,
+  bill: Bill?,
 }
+
+pub data Bill { order: u8, reference: Id, size: BillSize }
+pub type BillSize = zero | same | a_cent_less | a_cent_more | all_due | a_cent_over
 
 pub type Edits = List<(Id, Draft?)> where it.size <= 3
 pub type Days = Int where 0 <= it <= 3
@@ -131,7 +141,11 @@ pub data Model {
   changes: List<(Id, Int)> = [],
   orders: Int = 0,
   sent: List<Sent> = [],
+  cancel_fees: Map<Int, Int> = Map(),
+  invoices: List<Invoice> = [],
 }
+
+pub data Invoice { order: Int, reference: Id, cents: Int }
 
 pub fn Model.begin(edit self, step: Step) {
   @day += step.days_later
@@ -186,6 +200,7 @@ pub fn Model.order(edit self, policy: Policy) -> List<Text> {
     if batch.is_empty() or (cost < vendor.minimum and not policy.may_top_up) { continue }
 
     @orders += 1
+    @cancel_fees[@orders] = @lineup.cancel_fee
     told.append(estimate.map(row => "{vendor.name}: estimate {@orders} {row}"))
     for item in batch {
       told.push(item.row("order", @sent.size) + " " + item.reuse)
@@ -319,6 +334,106 @@ fn Model.held_lines(self, policy: Policy) -> Int {
   @game.keys().count(id => @lineup.languages().any(language => @status(id, language) is :held))
 }
 
+fn Sent.stage(self) -> Str {
+  if @sound_translation() is not none { return "delivered" }
+  if @is_canceled and @fault is none { "canceled" } else { "away" }
+}
+
+// `figures` are the table's columns in cents, from the estimate to what's due.
+data Statement { vendor: Vendor, rows: List<Text>, figures: List<Int> }
+
+fn Model.statement(self, order: Int) -> Statement {
+  batch = @sent.filter(item => item.order == order)
+  vendor = batch[0].vendor
+  var rows = List<Text>(), shares = [0, 0, 0]
+  for (language, band), items in batch.group_by(item => (item.language, copy item.band)) {
+    stages = ["delivered", "away", "canceled"]
+    words = stages.map(stage => items.sum(item => if item.stage() == stage {
+      item.draft.words
+    } else {
+      0
+    }))
+
+    prices = [words[0], words[0] + words[1], words.sum()].map(
+      count => (count * language.rate * (100 - vendor.discount(band)) + 5000) / 10_000
+    )
+    fee = ((prices[2] - prices[1]) * @cancel_fees[order] + 50) / 100
+    for at, cents in [prices[0], prices[1] - prices[0], fee] {
+      shares[at] += cents
+      if words[at] > 0 {
+        rows.push("{language.name} {band} {stages[at]} {words[at]} {money(cents)}")
+      }
+    }
+  }
+
+  is_all_canceled = batch.all(item => item.stage() == "canceled")
+  top_up = if is_all_canceled { 0 } else { max(vendor.minimum - shares.sum(), 0) }
+  cost = shares.sum() + top_up
+  if top_up > 0 { rows.push("top-up {money(top_up)}") }
+  rows.push("total {batch.sum(item => item.draft.words)} {money(cost)}")
+
+  billed = @invoices.filter(invoice => invoice.order == order)
+  rows.append(billed.map(invoice => "Invoice {invoice.reference.name}: {money(invoice.cents)} SEK"))
+  invoiced = billed.sum(invoice => invoice.cents)
+  due = (if batch.any(item => item.stage() == "away") { shares[0] } else { cost }) - invoiced
+  estimate = max(priced(vendor, batch).1, vendor.minimum)
+  Statement {
+    vendor,
+    rows,
+    figures: [estimate, shares[0], shares[1], shares[2], top_up, cost, invoiced, due],
+  }
+}
+
+// Returns the rows that `account` should have below its header.
+pub fn Model.overview(self) -> List<Text> {
+  statements = List.filled_by(@orders, at => @statement(at + 1))
+  var rows = List<Text>()
+  for at, one in statements {
+    rows.push("{at + 1} {one.vendor.name} SEK {one.figures.map(money).join(" ")}")
+  }
+
+  for vendor, theirs in statements.group_by(one => one.vendor) {
+    sums = List.filled_by(8, column => money(theirs.sum(one => one.figures[column])))
+    rows.push("total {vendor.name} SEK {sums.join(" ")}")
+  }
+
+  rows
+}
+
+// Returns an invoice's order and amount, and what `invoice` should print for it.
+pub fn Model.invoice(edit self, bill: Bill) -> (Int, Text, Text) {
+  order = Int(bill.order) % @orders + 1
+  known = @invoices.find_where(one => one.order == order and one.reference == bill.reference)
+  earlier = known.map(at => @invoices[at].cents) else 0
+  room = @statement(order).figures[7] + earlier
+  cents = max(0, match bill.size {
+    :zero => 0
+    :same => earlier
+    :a_cent_less => earlier - 1
+    :a_cent_more => earlier + 1
+    :all_due => room
+    :a_cent_over => room + 1
+  })
+
+  subject = "invoice {bill.reference.name} for order {order}"
+  if cents > earlier and cents > room {
+    return (order, money(cents), "Refused {subject}: due would be {money(room - cents)} SEK\n")
+  }
+
+  match known {
+    some(at) => @invoices[at].cents = cents
+    none => @invoices.push(Invoice { order, reference: bill.reference, cents })
+  }
+
+  @invoices.retain(one => one.cents > 0)
+  (order, money(cents), "Recorded {subject}: due is {money(@statement(order).figures[7])} SEK\n")
+}
+
+// Returns a table's rows below its header, with single spaces between columns.
+fn body_of(report: Str) -> List<Text> {
+  report.lines()[1..].map(line => line.words().list().join(" "))
+}
+
 // Returns what the files tell the vendors that they're addressed to.
 pub fn read_post(files: [Document]) -> List<Text> {
   var told = List<Text>()
@@ -387,6 +502,24 @@ test "the vendors are told, and the game gets, just what the model says" (steps:
       expect status.of_all(state, current, language.name, terms.hold, today)
           .map(line => copy line.status)
         == model.game.keys().map(id => model.status(id, language))
+    }
+
+    if step.bill is some(bill) and model.orders > 0 {
+      (order, amount, answer) = model.invoice(bill)
+      entry = invoices.parse(order, bill.reference.name, amount)
+      printed = reports.of_recorded(
+        accounts.record(edit state, entry)
+      ) catch accounts.Overbilled(over) {
+        reports.of_refused(over.refused)
+      }
+
+      expect printed == answer
+    }
+
+    expect body_of(reports.of_overview(accounts.of_all(state))) == model.overview()
+    for order in 1..=model.orders {
+      expect body_of(reports.of_account(accounts.of_order(state, order))).sorted()
+        == model.statement(order).rows.sorted()
     }
   }
 }
