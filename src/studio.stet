@@ -83,6 +83,9 @@ pub fn Studio.run_round(
     keep_to_terms(result.orders, result.too_small, settings.vendors, policy.may_top_up)
   }
 
+  // Each order's terms are kept, and no earlier order's are changed, whatever the settings are now.
+  claim if succeeds { keeps_terms(result.orders, old @terms, @terms) }
+
   // No item is forgotten or reworded, and no translation is lost.
   claim ledger.remembers(old @ledger.items, @ledger.items)
 
@@ -141,6 +144,21 @@ spec fn are_sent_as(orders: [Order], first: Int, items: [Item]) -> Bool {
   0 <= first <= items.size
     and orders.flat_map(order => order.batch.quotes.map(quote => quote.job))
       == items[first..].map(item => item.job)
+}
+
+spec fn keeps_terms(orders: [Order], before: [Terms], after: [Terms]) -> Bool {
+  before.is_prefix_of(after)
+    and after.size == before.size + orders.size
+    and every at in 0..orders.size {
+      kept = after[before.size + at]
+      vendor = orders[at].batch.vendor
+      kept.order == orders[at].number
+        and kept.charges == orders[at].batch.estimate.charges
+        and kept.vendor == vendor.name
+        and kept.currency == vendor.currency
+        and kept.minimum == vendor.minimum
+        and kept.cancel_fee == vendor.cancel_fee
+    }
 }
 
 spec fn are_owed(orders: [Order], unwritten: [Document]) -> Bool {
@@ -329,6 +347,7 @@ fn Studio.place_orders(
 
   claim if succeeds { are_sent_as(result.0, old @ledger.items.size, @ledger.items) }
   claim if succeeds { are_owed(result.0, @unwritten) }
+  claim if succeeds { keeps_terms(result.0, old @terms, @terms) }
   claim if succeeds { keep_to_terms(result.0, result.1, vendors, may_top_up) }
   claim if succeeds {
     every vendor in vendors { is_served(vendor, ready, @ledger.items, result.1) }
