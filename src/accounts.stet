@@ -1,6 +1,6 @@
 // What each order costs now, on the terms that it was placed on, and what's due for it.
 import ./batching { Terms }
-import ./invoices { Amount, Entry }
+import ./invoices { Amount, Entry, cents_billed, latest_amount }
 import ./ledger { Item }
 import ./pricing { Charge, Money, Percent, TooLarge }
 import ./studio { Studio }
@@ -79,6 +79,7 @@ pub fn of_order(state: Studio, order: Int) -> Account {
       and keeps_to_estimate(result, state.ledger.items)
       and counts_words_once(result.rows, result.terms, state.ledger.items)
       and adds_up(result, state.ledger.items)
+      and counts_invoices(result, state.invoices)
   }
 
   if not state.ledger.items.any(item => item.order == order) { fail NoAccount.unknown(order) }
@@ -121,6 +122,36 @@ pub data Receipt { entry: Entry, due: Money, currency: Text }
 pub data Overbilled { refused: Receipt }
 
 pub fn record(edit state: Studio, entry: Entry) -> Receipt {
+  claim if fails { identical(state, old state) }
+
+  // The invoice has this amount, and no other is touched. The same one again changes nothing.
+  claim if succeeds {
+    if latest_amount(old state.invoices, entry.order, entry.reference) == entry.amount {
+      identical(state, old state)
+    } else {
+      identical(state, Studio {
+        ..old state,
+        invoices: state.invoices,
+        has_unconfirmed_invoice: true,
+      }) and state.invoices == old state.invoices + [entry]
+    }
+  }
+
+  // No invoice is accepted beyond what's due, and so none takes the total past the estimate.
+  claim if succeeds {
+    billed = cents_billed(state.invoices, entry.order)
+    rise = billed - cents_billed(old state.invoices, entry.order)
+    last of_order returned account
+      and result.due.units == account.figures.due.units - rise
+      and (rise <= 0 or (result.due >= 0 and billed <= account.figures.estimate.units))
+  }
+
+  // One that's lowered, or is no more than what's due, is never refused.
+  claim if fails Overbilled(_) {
+    rise = entry.amount - latest_amount(state.invoices, entry.order, entry.reference)
+    last of_order returned account and rise > 0 and rise > account.figures.due
+  }
+
   account = of_order(state, entry.order)
   increase = entry.amount - (account.invoices.get(entry.reference) else 0)
   due = add(account.figures.due, -increase)
@@ -140,6 +171,7 @@ fn work_out(terms: Terms, items: [Item], entries: [Entry]) -> Account {
   claim if succeeds { keeps_to_estimate(result, items) }
   claim if succeeds { counts_words_once(result.rows, terms, items) }
   claim if succeeds { adds_up(result, items) }
+  claim if succeeds { counts_invoices(result, entries) }
 
   rows = split_rows(terms, items)
   estimate = pricing.estimate(terms.charges, terms.minimum).total
@@ -166,7 +198,7 @@ fn work_out(terms: Terms, items: [Item], entries: [Entry]) -> Account {
 spec fn keeps_to_estimate(account: Account, items: [Item]) -> Bool {
   Account { terms, figures, .. } = account
   figures.estimate == max(terms.charges.sum(charge => charge.amount), terms.minimum)
-    and 0 <= figures.cost <= figures.estimate
+    and 0 <= figures.delivered <= figures.cost <= figures.estimate
     and (figures.cost == figures.estimate
       or (every item in items { item.order != terms.order })
       or any item in items { item.order == terms.order and item.progress is :canceled })
@@ -206,6 +238,11 @@ spec fn adds_up(account: Account, items: [Item]) -> Bool {
     and figures.cost == charged + figures.top_up
     and figures.cost == (if is_all_canceled { charged } else { max(charged, terms.minimum) })
     and figures.due + figures.invoiced == if is_any_away { figures.delivered } else { figures.cost }
+}
+
+spec fn counts_invoices(account: Account, entries: [Entry]) -> Bool {
+  invoices.lists_invoices(account.invoices, entries, account.terms.order)
+    and account.figures.invoiced.units == cents_billed(entries, account.terms.order)
 }
 
 spec fn is_split_fairly(row: Row, cancel_fee: Percent) -> Bool {
@@ -261,8 +298,9 @@ fn split_rows(terms: Terms, items: [Item]) -> List<Row> {
 
 // The rows' shares come to no more than their amount, and to all of it if no word is canceled.
 spec fn are_within(rows: [Row], amount: Money, canceled: Int) -> Bool {
-  shares = rows.sum(row => row.delivered) + rows.sum(row => row.away) + rows.sum(row => row.fee)
-  0 <= shares <= amount and (canceled > 0 or shares == amount)
+  delivered = rows.sum(row => row.delivered)
+  shares = delivered + rows.sum(row => row.away) + rows.sum(row => row.fee)
+  0 <= delivered <= shares <= amount and (canceled > 0 or shares == amount)
 }
 
 // Returns the order's words for each row of its estimate.

@@ -150,6 +150,20 @@ pub fn change<T, E>(action: fn(edit Studio) -> T fails E) -> (T, List<Address>) 
       and record == issued.of(saved)
   }
 
+  // No command drops an invoice's entry or an order's terms.
+  claim before save(saved) {
+    last load_latest returned loaded
+      and loaded.invoices.is_prefix_of(saved.invoices)
+      and loaded.terms.is_prefix_of(saved.terms)
+  }
+
+  // No change is reported until issued.json has all of the saved ledger's invoices.
+  claim if succeeds {
+    last save(saved) returned _
+      and last save_issued(record) returned _
+      and record.invoices == saved.invoices
+  }
+
   // A change that makes no documents, as `receive` does, is saved too.
   claim if succeeds { save returned _ }
 

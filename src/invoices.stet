@@ -32,12 +32,39 @@ fn parse_amount(text: Str) -> Amount? {
 
 // Returns an order's invoices by reference, in the order first recorded.
 pub fn for_order(entries: [Entry], order: Int) -> Map<Text, Amount> {
+  claim lists_invoices(result, entries, order)
+
   var standing = Map<Text, Amount>()
-  for entry in entries {
+  for at, entry in entries {
+    invariant lists_invoices(standing, entries[..at], order)
+
     if entry.order != order { continue }
     standing[entry.reference] = entry.amount
     if entry.amount == 0 { standing.retain((_, amount) => amount > 0) }
   }
 
   standing
+}
+
+// Each invoice is listed with its latest amount, unless that's 0.
+pub spec fn lists_invoices(listed: Map<Text, Amount>, entries: [Entry], order: Int) -> Bool {
+  (every _, amount in listed { amount > 0 })
+    and (every reference: Text {
+      (listed.get(reference) else 0) == latest_amount(entries, order, reference)
+    })
+    and listed.values().sum(amount => amount.units) == cents_billed(entries, order)
+}
+
+pub spec fn latest_amount(entries: [Entry], order: Int, reference: Str) -> Amount {
+  last = entries.last() else return 0
+  if last.order == order and last.reference == reference { return last.amount }
+  latest_amount(entries[..entries.size - 1], order, reference)
+}
+
+// Each entry takes the place of the one before it for the same invoice.
+pub spec fn cents_billed(entries: [Entry], order: Int) -> Int {
+  last = entries.last() else return 0
+  earlier = entries[..entries.size - 1]
+  change = last.amount.units - latest_amount(earlier, order, last.reference).units
+  cents_billed(earlier, order) + if last.order == order { change } else { 0 }
 }

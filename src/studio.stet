@@ -86,6 +86,8 @@ pub fn Studio.run_round(
   // Each order's terms are kept, and no earlier order's are changed, whatever the settings are now.
   claim if succeeds { keeps_terms(result.orders, old @terms, @terms) }
 
+  claim @invoices == old @invoices
+
   // No item is forgotten or reworded, and no translation is lost.
   claim ledger.remembers(old @ledger.items, @ledger.items)
 
