@@ -2,7 +2,8 @@
 
 Orders only the game text that translators haven't already been sent. It holds back lines that keep
 changing, discounts those that resemble earlier ones, waits for each vendor's minimum, cancels what
-changes while it's away, and checks the placeholders in what comes back.
+changes while it's away, and checks the placeholders in what comes back. It keeps an account of each
+order, and checks invoices against it.
 
 ## Try it
 
@@ -16,22 +17,58 @@ changes while it's away, and checks the placeholders in what comes back.
     ../batches status     # counts the lines that are finished, away, held and waiting
     ../batches status de  # lists the unfinished ones
     ../batches export de  # prints the finished ones, as id,text
+    ../batches account    # shows what each order costs, and what's due
 
 `order` takes `--dry-run` to change nothing, `--top-up` to send small batches and pay the minimum,
 and `--no-hold` to send lines that are still changing. The exit code is 1 if `receive` refused a row
-(it keeps the others), and 2 if a command couldn't be carried out.
+(it keeps the others) or `invoice` refused an invoice, and 2 if a command couldn't be carried out.
+
+## Checking an invoice
+
+Say that nordord bills order 1's whole estimate, 54.50, though one line was canceled and much of the
+rest is still away:
+
+    $ batches account 1
+    language  band    state      words    SEK
+    de        new     delivered     10  15.00
+    de        new     away           7  10.50
+    de        repeat  delivered      1   0.45
+    fr        new     away           8  13.20
+    fr        new     canceled       9   3.71
+    fr        repeat  away           1   0.50
+    top-up                               6.64
+    total                           36  50.00
+    $ batches invoice 1 F-17 54.50
+    Refused invoice F-17 for order 1: due would be -39.05 SEK
+    $ batches invoice 1 F-17 15.45
+    Recorded invoice F-17 for order 1: due is 0.00 SEK
+
+An item is **delivered** if it has a sound translation, even one that's outdated or came after a
+cancellation. Otherwise it's **canceled** or **away**. An order's **cost** is the price of what's
+delivered and away, and the vendor's fee on the rest. It's topped up to the minimum, unless every item
+is canceled. All of that goes by the terms that the order was placed on, whatever the settings are now.
+
+**Due** is the cost less the order's invoices, but while any item is away it's only what's delivered
+less the invoices. It can be negative, as after a reinstatement. An invoice is refused if it would
+raise the order's invoices and leave due below zero. The same order and reference again replaces the
+amount, and 0 removes the invoice. A reference is compared exactly, and can serve several orders.
+
+Orders from earlier releases have no prices, so `account` only names them and they take no invoices.
 
 ## The working folder
 
 - **lines.csv** is the writers' current text, in UTF-8, with the columns `id`, `text` and `context`.
 - **settings.json** gives each vendor's minimum for an order, rate per word for each language, and
-  percentage off in each band (none unless given). A line is held back while it has changed
-  `changes` times in the last `days` days (2 in 7 unless given). See example/settings.json.
-- **ledger.json** remembers every order and translation. Back it up.
+  percentage off in each band (none unless given). Its `cancel_fee` is the whole percentage that it
+  charges for canceled work (0 unless given). A line is held back while it has changed `changes`
+  times in the last `days` days (2 in 7 unless given). See example/settings.json.
+- **ledger.json** remembers every order, translation and invoice. Back it up. Don't let an earlier
+  release `order` or `receive` here, since it would drop the prices and the invoices.
 - **ledger.pending/** has the files that are on their way to the outbox. Leave it alone, and keep it
   with ledger.json.
-- **issued.json** has the numbers of the last order and notice. Leave it as it is when you restore
-  ledger.json. A folder from an earlier release gets one from its next real `order` or `receive`.
+- **issued.json** has the numbers of the last order and notice, and every change to an invoice. Leave
+  it as it is when you restore ledger.json. A folder that lacks it gets one from its next real
+  `order`, `receive` or `invoice`.
 - **outbox/VENDOR/** gets the files for you to send: order sheets, estimates, and notices that cancel
   items or reinstate them. You can move them away once they're sent.
 
@@ -70,22 +107,25 @@ that item.
 
 ## If ledger.json is an old copy
 
-If this folder has issued an order or a notice that ledger.json doesn't know, `order` exits with 2 and
-changes nothing, and so do a dry run and `receive`. Put the newer ledger back if you can.
+If ledger.json lacks an order, a notice, an invoice or a change to one, `order`, `receive`, `account`
+and `invoice` exit with 2 and change nothing, and so does a dry run. Put the newer ledger back if you
+can.
 
 If it's lost, you can go on deliberately:
 1. Move the lost orders' and notices' files out of outbox/ and ledger.pending/, if any are there.
-2. Delete issued.json.
+2. Note the invoices that issued.json lists, and then delete it.
 3. Run `order --dry-run`, and then `order`. Whatever was ordered since the copy is ordered again, and
    the numbers of orders, notices and items are used again. So settle with the vendors what they
    already have before you send the new files, and have them return only the new sheets.
+4. Record the lost invoices again, once their work has been received.
 
 Restoring the whole folder can't be noticed, since issued.json goes back too.
 
 ## What's proved, and what's only tested
 
 The proofs are about what's in memory, from the lines and settings that were read to the orders and
-notices that are then laid out as files. They say nothing of a run that panics or runs out of memory.
+notices that are then laid out as files, and the accounts that are then laid out as tables. They say
+nothing of a run that panics or runs out of memory.
 
 Proved:
 - **Ordering once.** The ledger never has a text and context twice for one language, and never
@@ -110,16 +150,26 @@ Proved:
 - **Cancellations.** A run never cancels an item whose wording a current line has, even a held one,
   and it cancels every other item that's away. Each item that it cancels or reinstates is in a notice
   to the vendor who was sent it, and a notice lists nothing else.
+- **Costs.** Each order's estimate, currency, minimum and fee are kept as it's placed, and no command
+  changes them. An account that's worked out from them never costs more than that estimate, and costs
+  exactly that if no item is canceled. Its prices, fees, top-up and what's due follow the rules above.
+- **Counting words once.** In an order's account, each of its items' words is delivered, away or
+  canceled, as the item is, in the row for its language and band.
+- **Invoices.** One that raises an order's invoices is recorded only if that much is due, so they're
+  then within the estimate. One that's lowered, or is within what's due, isn't refused as too much. A
+  refusal changes nothing, and nor does the same invoice again. An account has each invoice at its
+  latest amount, and no command drops one from the ledger's record.
 - **Writing.** A document is written only after a ledger that holds it has been saved, and files go
   to the outbox only once the saved ledger has nothing left to write. One function does that, and a
   dry run never calls it. Nothing else writes, except to start a new ledger.
-- **Old copies.** No order or notice is made from a ledger whose numbers are below those in
-  issued.json. That file is only given the numbers of a ledger that has just been saved and wasn't
-  behind it, and gets them before any document is written or goes to the outbox. Reading the file,
-  passing its numbers to the check, and finding the ledger's last order are only tested.
+- **Old copies.** No ledger is saved or ordered from if it lacks an order's number, a notice's number
+  or an invoice's change that was read from issued.json. That file is only given those of a ledger
+  that has just been saved, and gets them before any document is written or goes to the outbox, and
+  before a change counts as done. Reading the file and finding the ledger's last order are only tested.
 
-Checked each time that ledger.json is loaded, since it could have been edited: that nothing is
-ordered twice.
+Checked each time, since ledger.json could have been edited: on loading it, that nothing is ordered
+twice, and on working out an account, that each row has just the words and the amount of the estimate.
+That an unedited ledger always passes the second check is only tested.
 
 Only tested:
 - Finding placeholders, counting words, putting "å" and line breaks in one form, and choosing a
@@ -127,17 +177,21 @@ Only tested:
 - Recognizing a blank cell, a spreadsheet error, a lone % and a closing tag that's too early.
 - Reading each file, and laying out and addressing the sheets, estimates, notices and reports. That
   includes the counts of held lines, and what `export` prints.
+- Gathering each order's items for the table of all orders, that table's totals, the order in which
+  invoices are listed, and that `account` refuses an old copy.
 - The command line, and handing the proved rules the right lines, settings, options and day.
 - That a kill, a power cut, a failing disk or two runs at once can't lose an order or place it twice,
   and that each file reaches the outbox once. NOTES.md has the exception.
 - That none of those makes the ledger look like an old copy, and that no file comes twice when an
   earlier ledger is put back.
+- That none of those, even with an earlier ledger put back, loses an invoice unnoticed once a command
+  has shown it, and that two invoices at once can't together pass what's due.
 
-Generated histories of edits, orders and returns are also compared with a plain model, both in
-memory and through the command line. They have two vendors with their own rates, discounts and
-minimums, languages that move, careless translators, and broken translations that are already in the
-ledger.
+Generated histories of edits, orders, returns and invoices are also compared with a plain model, both
+in memory and through the command line. They have two vendors with their own rates, discounts and
+minimums, fees that change, languages that move, careless translators, and broken translations that
+are already in the ledger.
 
-With 100,000 lines in ten languages, a command takes 2 to 8 seconds and up to 1.8 GB of memory.
+With 100,000 lines in ten languages, a command takes 1 to 8 seconds and up to 1.8 GB of memory.
 Ordering after half of the lines were rewritten takes about 30 seconds. A single line with tens of
 thousands of words or tags adds seconds of its own.

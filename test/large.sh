@@ -1,5 +1,5 @@
 #!/bin/sh
-# A game of 100,000 lines is ordered, returned, and then half rewritten.
+# A game of 100,000 lines is ordered, returned, half rewritten, and then invoiced.
 set -eu
 
 # Writes lines of ten words, some far commoner than others. Every other line ends with $1.
@@ -34,3 +34,8 @@ write_lines stopp
 "$PROGRAM" order > out
 expect_line 'Order 2 to v: 500,000 words, 250000.00 SEK'
 test "$("$PROGRAM" export de | wc -l)" -eq 50001
+
+"$PROGRAM" invoice 1 F-1 999999.99 > out
+expect_line 'Recorded invoice F-1 for order 1: due is 0.01 SEK'
+"$PROGRAM" account | tr -s ' ' > out
+expect_line 'total v SEK 1250000.00 1000000.00 250000.00 0.00 0.00 1250000.00 999999.99 0.01'

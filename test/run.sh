@@ -1,5 +1,5 @@
 #!/bin/sh
-# Takes the example through an order, a rewrite and a return, with the built program.
+# Takes the example through an order, a rewrite, a return and an invoice, with the built program.
 set -eu
 
 cp "$(dirname "$0")/../example/lines.csv" "$(dirname "$0")/../example/settings.json" .
@@ -31,3 +31,13 @@ grep -q ',close,88,.*Nachts darf' outbox/nordord/order-0002-de.csv
 
 "$PROGRAM" export de > out
 printf 'id,text\nsmith.yes,Klar.\nguard.yes,Klar.\n' | diff - out
+
+# This is the invoice in README.md.
+"$PROGRAM" account 1 > out
+expect_line 'fr        new     canceled       9   3.71'
+code=0
+"$PROGRAM" invoice 1 F-17 54.50 > out || code=$?
+test "$code" = 1
+expect_line 'Refused invoice F-17 for order 1: due would be -39.05 SEK'
+"$PROGRAM" invoice 1 F-17 15.45 > out
+expect_line 'Recorded invoice F-17 for order 1: due is 0.00 SEK'
