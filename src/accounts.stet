@@ -142,6 +142,7 @@ pub fn record(edit state: Studio, entry: Entry) -> Receipt {
     billed = cents_billed(state.invoices, entry.order)
     rise = billed - cents_billed(old state.invoices, entry.order)
     last of_order returned account
+      and account.terms.order == entry.order
       and result.due.units == account.figures.due.units - rise
       and (rise <= 0 or (result.due >= 0 and billed <= account.figures.estimate.units))
   }
@@ -149,7 +150,10 @@ pub fn record(edit state: Studio, entry: Entry) -> Receipt {
   // One that's lowered, or is no more than what's due, is never refused.
   claim if fails Overbilled(_) {
     rise = entry.amount - latest_amount(state.invoices, entry.order, entry.reference)
-    last of_order returned account and rise > 0 and rise > account.figures.due
+    last of_order returned account
+      and account.terms.order == entry.order
+      and rise > 0
+      and rise > account.figures.due
   }
 
   account = of_order(state, entry.order)
