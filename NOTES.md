@@ -1,8 +1,9 @@
 # Notes
 
 ## Open questions
-- **Where is an invoice listed if it's removed and later recorded again?** It's taken for a new one,
-  so it goes last.
+- **What should a draft have if the translation to borrow doesn't fit the line,** as when a writer has
+  since added or dropped a placeholder? The ticket says to use the highest item, but rule 5 forbids
+  exporting that one. So the line borrows from the highest item that does fit, or else is in Swedish.
 
 ## Rules that must always hold
 1. The same text and context are never ordered twice for one language, even if only ledger.json is
@@ -11,7 +12,8 @@
 3. Each ordered word falls in exactly one price band.
 4. No order goes out below its vendor's minimum, and we never pay a top-up that we didn't ask for.
 5. No translation that `receive` would refuse, such as one that has lost a placeholder, is exported,
-   whenever it was kept.
+   whenever it was kept. One that a draft borrows has to pass both for the text that was ordered and
+   for the line's current text.
 6. Work that the game still needs is never canceled.
 7. A crash, or two runs at once, never loses an order or leaves one that isn't remembered.
 8. A kept translation is never lost, except to a later one.
@@ -20,6 +22,8 @@
 10. Each ordered word counts once: as delivered, away or canceled.
 11. No invoice is accepted beyond what's due, and none is lost unnoticed, even with a crash, two runs
     at once or an old ledger put back.
+12. A draft has each current line exactly once, and each finished line just as `export` gives it.
+13. Making a draft changes nothing about what we order or owe.
 
 ## Other rules
 - Every change of case, punctuation or spacing is a new wording. How "å" or a line break is stored
@@ -35,6 +39,8 @@
 - A line that's only a stage direction in angle brackets has no words, so it's exported in Swedish.
 - A line with no words, such as "...", is never ordered. It's finished, and exported as it is. One
   that an earlier release ordered, such as `{{name}}`, is away until a sound row comes back for it.
+- A draft compares ids exactly, and borrows however much the text or context has changed. So an id
+  that's reused for another line borrows the old line's translation.
 - Likeness ignores case, placeholders and the punctuation around words, but only the very same text
   is 100% alike. Of equal matches, the one that was ordered last is used.
 - A line that fits two bands gets the first, even if it's dearer. So if a vendor discounts `close`
@@ -53,7 +59,8 @@
 - An invoice's amount is digits and perhaps a point, so `1.500`, `1,50`, `+1` and `1e3` are refused.
   A reference with only spaces and invisible characters is blank.
 - Removing an invoice prints `Recorded`, as any amount does. Recording the amount that an invoice
-  already has, or 0 for one that isn't there, isn't a change to it.
+  already has, or 0 for one that isn't there, isn't a change to it. One that's removed and later
+  recorded again is listed last.
 - `account` and `invoice` read neither settings.json nor lines.csv. They stop at an order whose items
   were edited in ledger.json so that they no longer match its estimate.
 - If a line goes back to a wording whose item was canceled, the first vendor gets a notice that
