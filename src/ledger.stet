@@ -9,7 +9,7 @@ import ./pricing { Work }
 pub data Job { language: Text, wording: Wording }
 pub type Progress = away | canceled | returned(translation: Text)
 
-// `line_id` is only there to help people find the line.
+// `line_id` is the id on the order sheet. A draft borrows by it, but it never finishes a line.
 pub data Item { job: Job, line_id: Text, vendor: Text, order: Int, work: Work, progress: Progress }
 
 // Says what's wrong with the translation that came back, if anything. Such an item still counts as

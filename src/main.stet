@@ -4,6 +4,8 @@ import error
 import io
 import time
 import ./accounts
+import ./config { Config }
+import ./drafts
 import ./folder
 import ./invoices
 import ./reports
@@ -20,8 +22,9 @@ type Command =
   | order(OrderOptions)      // write orders, estimates and notices to outbox/
   | receive(files: Files)    // check filled-in order sheets, and keep their translations
   | status(language: Text?)  // count the lines in each state, or list a language's unfinished ones
-  | export(language: Text)   // print a language's finished lines as CSV
-  | account(order: Int?)     // show what each order costs and what's due, or one in detail
+  // print a language's finished lines as CSV
+  | export(language: Text, ExportOptions)
+  | account(order: Int?)  // show what each order costs and what's due, or one in detail
   // record what a vendor has billed for an order, if that much is due
   | invoice(order: Int, reference: cli.AnyText, amount: Text)
 
@@ -31,6 +34,10 @@ data OrderOptions {
   dry_run: Bool,  // say what would be sent, and change nothing
   top_up: Bool,   // send batches that are too small, and pay the vendor's minimum
   no_hold: Bool,  // send lines even if they're still changing often
+}
+
+data ExportOptions {
+  draft: Bool,  // print unfinished lines too, with an earlier translation or in Swedish
 }
 
 Command is cli.Cli
@@ -99,13 +106,25 @@ fn overview() -> Text {
   }))
 }
 
-fn statuses_in(language: Str) -> List<status.LineStatus> {
+fn settings_with(language: Str) -> Config {
   settings = folder.read_config()
   if not settings.languages().any(code => code == language) {
     fail error.other("no vendor in settings.json has a rate for {language}")
   }
 
+  settings
+}
+
+fn statuses_in(language: Str) -> List<status.LineStatus> {
+  settings = settings_with(language)
   status.of_all(folder.load(), folder.read_lines(), language, settings.hold, today())
+}
+
+fn export(language: Str, options: ExportOptions) -> Text {
+  if not options.draft { return reports.of_finished(statuses_in(language)) }
+
+  settings = settings_with(language)
+  reports.of_draft(drafts.of(folder.load(), folder.read_lines(), language, settings.hold, today()))
 }
 
 fn account(order_number: Int?) -> Text {
@@ -134,7 +153,7 @@ fn run(command: Command) -> u8 {
     :receive(files) => return receive(files)
     :status(none) => print(overview())
     :status(some(language)) => print(reports.of_unfinished(statuses_in(language)))
-    :export(language) => print(reports.of_finished(statuses_in(language)))
+    :export(language, options) => print(export(language, options))
     :account(number) => print(account(number))
     :invoice(number, reference, amount) =>
       return invoice(invoices.parse(number, reference.text(), amount))

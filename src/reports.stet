@@ -5,6 +5,7 @@ import unicode
 import ./accounts { Account, Figures, Overview, Receipt, Stage }
 import ./batching { Batch }
 import ./documents { Address }
+import ./drafts
 import ./ledger { Refusal }
 import ./returns { Checked, Verdict }
 import ./status { Counts, LineStatus }
@@ -108,13 +109,24 @@ pub fn of_unfinished(statuses: [LineStatus]) -> Text {
 }
 
 // The game reads this, so its cells aren't marked for a spreadsheet.
-pub fn of_finished(statuses: [LineStatus]) -> Text {
+fn start_export() -> csv.Writer {
   var writer = csv.Writer.for_programs(',', line_ending: :lf)
   writer.write_row(["id", "text"])
+  writer
+}
+
+pub fn of_finished(statuses: [LineStatus]) -> Text {
+  var writer = start_export()
   for line in statuses {
     if line.status is :finished(translation) { writer.write_row([line.id, translation]) }
   }
 
+  writer.take_text()
+}
+
+pub fn of_draft(rows: [drafts.Row]) -> Text {
+  var writer = start_export()
+  for row in rows { writer.write_row([row.id, row.text]) }
   writer.take_text()
 }
 
