@@ -1146,6 +1146,7 @@ fn expect_progress_as_in(plain: Model) {
     }
 
     expect output_of("export {language.name}")[1..] == exported
+    expect output_of("export {language.name} --draft")[1..] == plain.test_build(language)
     expect rows_of("status {language.name}") == listed
     unfinished =
       ["away", "held", "waiting"].map(word => "{listed.count(row => row.contains(word))}")

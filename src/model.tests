@@ -6,6 +6,7 @@ import time { Date }
 import ./accounts
 import ./config
 import ./documents { Document }
+import ./drafts
 import ./faults { Fault }
 import ./invoices
 import ./ledger { Ledger }
@@ -121,6 +122,7 @@ pub data Sent {
   vendor: Vendor,
   order: Int,
   language: Language,
+  id: Id,
   draft: Draft,
   band: Text,
   reuse: Text,
@@ -165,14 +167,15 @@ fn Model.find(self, language: Language, draft: Draft) -> Int? {
   @sent.find_where(item => item.language == language and item.draft == draft)
 }
 
-// Notes what has changed, and returns the drafts that have words and aren't held back.
-fn Model.settled_drafts(edit self, policy: Policy) -> List<Draft> {
-  var settled = List<Draft>()
+// Notes what has changed, and returns the drafts that have words and aren't held back, each with
+// the id that it would be sent under.
+fn Model.settled_drafts(edit self, policy: Policy) -> Map<Draft, Id> {
+  var settled = Map<Draft, Id>()
   for id, draft in @game {
     if (@last_seen.get(id) else draft) != draft { @changes.push((id, @day)) }
     @last_seen[id] = draft
     is_held = policy.holds_back and @is_restless(id)
-    if draft.words > 0 and not is_held { _ = settled.push_unique(draft) }
+    if draft.words > 0 and not is_held and not settled.has(draft) { settled[draft] = id }
   }
 
   settled
@@ -216,9 +219,14 @@ fn Sent.row(self, action: Str, at: Int) -> Text {
     + "{@draft.text}/{@draft.context} {@draft.words} {@band}"
 }
 
-fn Model.unordered(self, vendor: Vendor, language: Language, settled: [Draft]) -> List<Sent> {
+fn Model.unordered(
+  self,
+  vendor: Vendor,
+  language: Language,
+  settled: Map<Draft, Id>,
+) -> List<Sent> {
   var sheet = List<Sent>()
-  for draft in settled {
+  for draft, id in settled {
     if @find(language, draft) is not none { continue }
 
     var best = 0, reuse = ""
@@ -241,7 +249,7 @@ fn Model.unordered(self, vendor: Vendor, language: Language, settled: [Draft]) -
     }
 
     if band == "repeat" { reuse = "" }
-    sheet.push(Sent { vendor, order: @orders + 1, language, draft, band, reuse })
+    sheet.push(Sent { vendor, order: @orders + 1, language, id, draft, band, reuse })
   }
 
   sheet
@@ -326,6 +334,22 @@ pub fn Model.status(self, id: Id, language: Language) -> Status {
   }
 
   if @is_restless(id) { :held } else { :waiting }
+}
+
+// Returns the rows that `export --draft` should have below its header.
+pub fn Model.test_build(self, language: Language) -> List<Text> {
+  @game.map((id, draft) => {
+    var text: Text = draft.text
+    for item in @sent {
+      fits = item.draft.placeholder == draft.placeholder
+      if item.id == id and item.language == language and fits {
+        text = item.sound_translation() else text
+      }
+    }
+
+    if @status(id, language) is :finished(own) { text = own }
+    "{id.name},{text}"
+  })
 }
 
 // Counts the lines that are kept from a vendor just because they're changing.
@@ -502,6 +526,8 @@ test "the vendors are told, and the game gets, just what the model says" (steps:
       expect status.of_all(state, current, language.name, terms.hold, today)
           .map(line => copy line.status)
         == model.game.keys().map(id => model.status(id, language))
+      expect body_of(reports.of_draft(drafts.of(state, current, language.name, terms.hold, today)))
+        == model.test_build(language)
     }
 
     if step.bill is some(bill) and model.orders > 0 {

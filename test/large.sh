@@ -1,5 +1,5 @@
 #!/bin/sh
-# A game of 100,000 lines is ordered, returned, half rewritten, and then invoiced.
+# A game of 100,000 lines is ordered, returned, half rewritten, exported, and then invoiced.
 set -eu
 
 # Writes lines of ten words, some far commoner than others. Every other line ends with $1.
@@ -34,6 +34,10 @@ write_lines stopp
 "$PROGRAM" order > out
 expect_line 'Order 2 to v: 500,000 words, 250000.00 SEK'
 test "$("$PROGRAM" export de | wc -l)" -eq 50001
+
+# Every line is finished or borrows, so the draft has just what came back.
+"$PROGRAM" export de --draft > out
+awk -F, 'NR == 1 { print "id,text" } NR > 1 { print $2 "," $5 }' back.csv | cmp - out
 
 "$PROGRAM" invoice 1 F-1 999999.99 > out
 expect_line 'Recorded invoice F-1 for order 1: due is 0.01 SEK'
