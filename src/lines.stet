@@ -31,6 +31,13 @@ pub BadId is Shown {
 }
 
 pub fn parse(sheet: Str) -> List<Line> {
+  // No id comes twice, so an export never has two rows for one.
+  claim if succeeds {
+    every a in 0..result.size {
+      every b in 0..a { result[a].id != result[b].id }
+    }
+  }
+
   var lines = List<Line>(), ids = Set<Text>()
   for (number, row) in sheets.read<Row>(sheet) {
     id = row.id.trim()

@@ -121,6 +121,9 @@ fn statuses_in(language: Str) -> List<status.LineStatus> {
 }
 
 fn export(language: Str, options: ExportOptions) -> Text {
+  // Making a draft changes nothing about what we order or owe.
+  claim never uses files except [files.read]
+
   if not options.draft { return reports.of_finished(statuses_in(language)) }
 
   settings = settings_with(language)
