@@ -17,11 +17,28 @@ order, and checks invoices against it.
     ../batches status     # counts the lines that are finished, away, held and waiting
     ../batches status de  # lists the unfinished ones
     ../batches export de  # prints the finished ones, as id,text
+    ../batches export de --draft    # prints every line, for a test build
     ../batches account    # shows what each order costs, and what's due
 
 `order` takes `--dry-run` to change nothing, `--top-up` to send small batches and pay the minimum,
 and `--no-hold` to send lines that are still changing. The exit code is 1 if `receive` refused a row
 (it keeps the others) or `invoice` refused an invoice, and 2 if a command couldn't be carried out.
+
+## A draft for test builds
+
+`export de --draft` prints `id,text` with a row for every current line, in the writers' order:
+- A finished line has what `export de` gives it.
+- A line that's away, held or waiting borrows the translation of an item that was ordered in that
+  language under its id, even one that came back outdated or after a cancellation. Of several, the
+  item with the highest number is used.
+- A line with nothing to borrow has its current Swedish text.
+
+**Only the id on the order sheet counts.** A line borrows nothing from before it was renamed, or from
+an item that it shared under another line's id.
+
+A translation is passed over if `receive` would refuse it, either for the text that was ordered or
+for the line's current text. So if a writer adds `{name}` to a line, it's in Swedish until there's a
+translation that has `{name}`. A draft saves nothing, and works on an old copy of the ledger.
 
 ## Checking an invoice
 
@@ -139,6 +156,10 @@ Proved:
   its current text and context in that language, and it passes the checks that `receive` makes today.
   If it fails them, the line is away, and the match search isn't given it. A translation is filed
   only under the wording that came back beside it, and is never lost, except to a later one.
+- **Drafts.** A draft has each current line once, in order, and a finished one has its finished text.
+  Any other has the translation of its highest item that isn't passed over, or Swedish if there's
+  none. So each row is the line's own text, or passes `receive`'s checks for it. Making a draft writes
+  no file. That an item is kept with the id on its order sheet is only tested.
 - **Bands and prices.** Each language and band has as many words in an order's estimate as in its
   lines, in one row. That row's price is its words times that language's own rate, less that band's
   discount, rounded half up. Counting a line's words and choosing its band are only tested.
@@ -176,7 +197,7 @@ Only tested:
   line's match and band. The search is compared with trying every earlier line.
 - Recognizing a blank cell, a spreadsheet error, a lone % and a closing tag that's too early.
 - Reading each file, and laying out and addressing the sheets, estimates, notices and reports. That
-  includes the counts of held lines, and what `export` prints.
+  includes the counts of held lines, and what `export` prints, with or without `--draft`.
 - Gathering each order's items for the table of all orders, that table's totals, the order in which
   invoices are listed, and that `account` refuses an old copy.
 - The command line, and handing the proved rules the right lines, settings, options and day.
@@ -187,10 +208,10 @@ Only tested:
 - That none of those, even with an earlier ledger put back, loses an invoice unnoticed once a command
   has shown it, and that two invoices at once can't together pass what's due.
 
-Generated histories of edits, orders, returns and invoices are also compared with a plain model, both
-in memory and through the command line. They have two vendors with their own rates, discounts and
-minimums, fees that change, languages that move, careless translators, and broken translations that
-are already in the ledger.
+Generated histories of edits, orders, returns, drafts and invoices are also compared with a plain
+model, both in memory and through the command line. They have two vendors with their own rates,
+discounts and minimums, fees that change, languages that move, careless translators, and broken
+translations that are already in the ledger.
 
 With 100,000 lines in ten languages, a command takes 1 to 8 seconds and up to 1.8 GB of memory.
 Ordering after half of the lines were rewritten takes about 30 seconds. A single line with tens of
