@@ -140,9 +140,9 @@ Restoring the whole folder can't be noticed, since issued.json goes back too.
 
 ## What's proved, and what's only tested
 
-The proofs are about what's in memory, from the lines and settings that were read to the orders and
-notices that are then laid out as files, and the accounts that are then laid out as tables. They say
-nothing of a run that panics or runs out of memory.
+The proofs are about what one run decides from the ledger, lines and settings that it has read. What
+the files and reports then contain is only tested. The proofs say nothing of a run that panics or runs
+out of memory.
 
 Proved:
 - **Ordering once.** The ledger never has a text and context twice for one language, and never
@@ -154,8 +154,9 @@ Proved:
   that's still to be recorded. Recording them is only tested.
 - **Finished lines.** A line with words is finished exactly when there's a returned translation of
   its current text and context in that language, and it passes the checks that `receive` makes today.
-  If it fails them, the line is away, and the match search isn't given it. A translation is filed
-  only under the wording that came back beside it, and is never lost, except to a later one.
+  One that fails them leaves the line away, and isn't offered as a match. A translation is filed
+  only under the wording that came back beside it, and only a later one replaces it. But putting back
+  an old ledger.json can lose translations unnoticed.
 - **Drafts.** A draft has each current line once, in order, and a finished one has its finished text.
   Any other has the translation of its highest item that isn't passed over, or Swedish if there's
   none. So each row is the line's own text, or passes `receive`'s checks for it. Making a draft writes
@@ -163,14 +164,15 @@ Proved:
 - **Bands and prices.** Each language and band has as many words in an order's estimate as in its
   lines, in one row. That row's price is its words times that language's own rate, less that band's
   discount, rounded half up. Counting a line's words and choosing its band are only tested.
-- **Minimums.** An order's total is its rows' prices or the vendor's minimum, whichever is more, and
-  it has a top-up only if one was allowed.
-- **Placeholders.** A translation passes their check exactly when it has each placeholder as often as
-  its source does, no others, and the unnumbered ones in order. Every translation that finishes a
+- **Minimums.** An order's estimate is its rows' prices or the vendor's minimum, whichever is more,
+  and has a top-up only if one was allowed. A cancellation can still add a top-up to its cost.
+- **Placeholders.** A translation passes the placeholder check exactly when it has each one as often
+  as its source does, no others, and the unnumbered ones in order. Every translation that finishes a
   line has passed. Finding the placeholders in a text is only tested.
-- **Cancellations.** A run never cancels an item whose wording a current line has, even a held one,
-  and it cancels every other item that's away. Each item that it cancels or reinstates is in a notice
-  to the vendor who was sent it, and a notice lists nothing else.
+- **Cancellations.** A run never cancels an item whose wording a current line has, even a held one.
+  It cancels every other item, unless a translation has been kept for it, even a broken one. Each item
+  that it cancels or reinstates is in a notice to the vendor who was sent it, and a notice lists
+  nothing else.
 - **Costs.** Each order's estimate, currency, minimum and fee are kept as it's placed, and no command
   changes them. An account that's worked out from them never costs more than that estimate, and costs
   exactly that if no item is canceled. Its prices, fees, top-up and what's due follow the rules above.
@@ -180,13 +182,12 @@ Proved:
   then within the estimate. One that's lowered, or is within what's due, isn't refused as too much. A
   refusal changes nothing, and nor does the same invoice again. An account has each invoice at its
   latest amount, and no command drops one from the ledger's record.
-- **Writing.** A document is written only after a ledger that holds it has been saved, and files go
-  to the outbox only once the saved ledger has nothing left to write. One function does that, and a
-  dry run never calls it. Nothing else writes, except to start a new ledger.
-- **Old copies.** No ledger is saved or ordered from if it lacks an order's number, a notice's number
-  or an invoice's change that was read from issued.json. That file is only given those of a ledger
-  that has just been saved, and gets them before any document is written or goes to the outbox, and
-  before a change counts as done. Reading the file and finding the ledger's last order are only tested.
+- **Writing.** A sheet, estimate or notice is written only after it's been saved in the ledger. Files
+  go to the outbox only once the saved ledger has none left to write. A dry run takes neither step.
+  Nothing is written except by saving a change to the ledger in this way, or by `init`.
+- **Old copies.** A ledger that lacks an order, a notice or an invoice's change that issued.json
+  records is never changed or ordered from. issued.json is brought up to date after the ledger is
+  saved, and before any vendor's file is written or a change is reported as done.
 
 Checked each time, since ledger.json could have been edited: on loading it, that nothing is ordered
 twice, and on working out an account, that each row has just the words and the amount of the estimate.
@@ -196,13 +197,18 @@ Only tested:
 - Finding placeholders, counting words, putting "å" and line breaks in one form, and choosing a
   line's match and band. The search is compared with trying every earlier line.
 - Recognizing a blank cell, a spreadsheet error, a lone % and a closing tag that's too early.
+- That ledger.json and issued.json are read back just as they were saved, and that `init` never
+  replaces a ledger. Every rule that spans several runs relies on both.
+- Giving each order and notice the next number, and finding a ledger's last order. Noticing an old
+  copy relies on those.
 - Reading each file, and laying out and addressing the sheets, estimates, notices and reports. That
   includes the counts of held lines, and what `export` prints, with or without `--draft`.
 - Gathering each order's items for the table of all orders, that table's totals, the order in which
   invoices are listed, and that `account` refuses an old copy.
 - The command line, and handing the proved rules the right lines, settings, options and day.
 - That a kill, a power cut, a failing disk or two runs at once can't lose an order or place it twice,
-  and that each file reaches the outbox once. NOTES.md has the exception.
+  and that each file reaches the outbox once. NOTES.md has the exception. Runs take turns only within
+  one folder, so don't share ledger.json between folders by a link.
 - That none of those makes the ledger look like an old copy, and that no file comes twice when an
   earlier ledger is put back.
 - That none of those, even with an earlier ledger put back, loses an invoice unnoticed once a command
