@@ -76,3 +76,82 @@ Each of these was tried. They follow README.md or NOTES.md, but could hurt.
   outbox/VENDOR is refused before anything is ordered.
 - Six orders and six invoices at once in one folder, and 21 runs of `order` killed at random.
 - 100,000 lines in ten languages: under 5 s a command, but 57 s to order once half were replaced.
+
+## 2027-01-08, at 417e207
+
+The code hasn't changed since the review above, so its bugs stand, and these are numbered after them.
+
+### Bugs, worst first
+
+**5. Unnumbered placeholders can change places if one is inside a tag.** Order these lines in `de`,
+fill in the sheet, and run `receive` and `export de`.
+
+| Text | Translation |
+|-|-|
+| `Tryck <sprite=%d> för att prata med %s.` | `Um mit %s zu reden, drücke <sprite=%d>.` |
+| `<color=%s>Svärdet</color> kostar %d guld.` | `%d Gold kostet <color=%s>das Schwert</color>.` |
+| `Tryck <sprite={}> för att prata med {}.` | `Um mit {} zu reden, drücke <sprite={}>.` |
+
+- Right: each is refused, as `%d Gold kostet %s.` is for `%s kostar %d guld.` README.md says that
+  unnumbered placeholders have to stay in order. The game would hand a number to `%s`.
+- Seen: all three are `accepted` and exported.
+
+**6. An ellipsis after a percentage is taken for a placeholder,** if s, d or f comes next.
+
+| Text | Translation | Seen |
+|-|-|-|
+| `Laddar 99%...snart klart!` | `Lade 99%... gleich fertig!` | Refused: "is missing %...s" |
+| `Jag är säker till 100%...fast kanske inte.` | `Ich bin zu 100% sicher... oder auch nicht.` | Refused: "is missing %...f" |
+| `Laddar 99%...klart!` | `Lade 99%...fertig!` | Refused: "has an extra %...f" |
+
+- Right: each is accepted. It's ordinary prose, and `%...s` is neither a printf format nor one of
+  README.md's placeholders. NOTES.md excuses "100%säker", but that has a real `%s`.
+- The first two lines stay away, since their translations have no reason to have those characters.
+
+**7. `order` takes minutes for short lines that come from one pattern with several blanks,** such as
+item descriptions. Give one vendor ten languages. Order and receive 20,000 lines of
+`Styrka N, smidighet N, visdom N, tur N och rustning N.`, with each N drawn from 1 to 20. Add 20,000
+more, and run `order`.
+- Right: seconds. README.md gives about 30 s for 50,000 new lines in a game of 100,000. Unlike in
+  bug 2, these have only 11 words each.
+- Seen: 253 s, where the first order took 1 s. Half as many lines take 64 s. A pattern of 13 words
+  with eight such blanks took 173 s.
+
+### Gaps for the owner to decide
+
+Each of these was tried. They follow README.md or NOTES.md, or those don't say, but they could hurt.
+- **One word can bring back a whole minimum, unannounced.** With a minimum of 500 and no fee, a
+  canceled order of 600 words cost 0.00. Once the line `Ja` was put back, `order` said only
+  "reinstate 1 item", and the cost was 500.00, of which 499.00 was a top-up. A vendor who returns that
+  one canceled word makes 500.00 due. Rule 4 says that we never pay a top-up that we didn't ask for.
+- **The default hold never holds anything if `order` runs once a week.** With the ledger's dates moved
+  back seven days between runs, a line that changed each time was canceled and ordered four times.
+- **A space added at a line's end cancels it and orders it again at the full rate:** 5.00 for 4.00.
+- **A sheet that's lost before it's sent can't be written again.** Its lines stay away.
+- **The sheet's own ' can reach the game.** `- Hej!` is sent as `'- Hej!`. A translator who keeps the
+  mark but changes the dash has `'– Hallo!` exported. This is the other side of bug 1.
+- **`Sant`, `Falskt` and `1 maj` get no ',** though `True` and `1/2` do. If a Swedish spreadsheet
+  converts them, their rows won't match the order. There was no spreadsheet here to try that with.
+- **More markup can be lost:** the `</>` of `<Bold>Hej</>`, `<0>…</0>`, `[b]…[/b]`, `$name` and `%%`.
+- **These translations finish a line:** the Swedish text itself, `??`, `<b></b>` for `Hej <b>du</b>`,
+  `Hallo {name}}!`, and one with `%d% damage` for `%d procent`, where printf would see a second `% d`.
+- **A tab-separated lines.csv whose quotes aren't escaped loses text silently.** `"Hej"` is read as
+  `Hej`, and a quotation that opens in one row and closes two rows on makes the three into one line.
+- **Two exports joined into one lines.csv** have the second header ordered as the line `text`.
+- **An invoice counts twice if it's typed as `F-1` and as `f-1`,** while enough is due.
+- **After going on without a lost ledger,** an old French sheet was accepted as German, since its item
+  number had been used again. And the dry run passes if the old files are still in the outbox, though
+  `order` then stops.
+- **With the outbox on another disk, a file that was already sent can come again** after a failed run.
+
+### Tried, with nothing wrong
+- 3,879 runs of `order` with a kill, an I/O error or a full disk at each file call in turn, with the
+  outbox on the same disk and on another. After the next run the ledger was right and no file was
+  lost. On the same disk none came twice.
+- The band, likeness and match of 3,000 lines with many ties, against a separate model.
+- Folders made by three earlier releases (006dcc3, 009ad57 and 8654380), with canceled work and broken
+  translations. The last of them refuses to order in today's folder.
+- lines.csv in Windows-1252 or UTF-16, or with lone CRs, `sep=;`, a short row or a column twice, is
+  refused. Unnamed columns are ignored.
+- The largest rate and minimum, a rate that's too fine or given twice, one item twice in a sheet, and
+  `export` to a full disk, which exits with 2.
