@@ -502,6 +502,54 @@ test "a translation that would be broken in the game is refused, and a mended on
   })
 }
 
+// Orders these texts, under the ids 1, 2 and so on, and returns the report.
+fn order_texts(texts: [Text]) -> List<Text> {
+  var game = "id,text,context\n"
+  for at, text in texts { game += "{at + 1},\"{text}\",\n" }
+  write_file("lines.csv", game)
+  report_of("order")
+}
+
+// Receives rows of an item, its text and a translation, and returns the report.
+fn receive_rows(rows: [(Int, Text, Text)]) -> List<Text> {
+  var sheet = "item,text,translation,context\n"
+  for (item, text, translation) in rows { sheet += "{item},\"{text}\",\"{translation}\",\n" }
+  write_file("back.csv", sheet)
+  outcome = run_command("receive back.csv")
+  expect outcome.exit_code == if outcome.stdout.contains("refused") { 1 } else { 0 }
+  outcome.stdout.lines().map(line => copy line)
+}
+
+test "a tag that holds an unnumbered placeholder has to stay in order, and other tags may move" {
+  texts: List<Text> = [
+    "Tryck <sprite=%d> för att prata med %s.",
+    "<color=%s>Svärdet</color> tillhör %s.",
+    `Ge <sprite={}> till {}.`,
+    "Ge <size=120%><sprite=3></size> till %s.",
+  ]
+  in_studio(() => {
+    expect order_texts(texts) == ["Order 1 to nordord: 11 words, 16.50 SEK"]
+    expect receive_rows([
+      (1, texts[0], "To talk to %s, press <sprite=%d>."),
+      (2, texts[1], "%s owns <color=%s>the sword</color>."),
+      (3, texts[2], `Give {} <sprite={}>.`),
+    ])
+      == [
+        "back.csv: 3 refused",
+        "  row 2, item 1: the translation has unnumbered placeholders in another order",
+        "  row 3, item 2: the translation has unnumbered placeholders in another order",
+        "  row 4, item 3: the translation has unnumbered placeholders in another order",
+      ]
+    expect output_of("export de") == ["id,text"]
+    expect receive_rows([
+      (1, texts[0], "Press <sprite=%d> to talk to %s."),
+      (2, texts[1], "<color=%s>The sword</color> belongs to %s."),
+      (3, texts[2], `Give <sprite={}> to {}.`),
+      (4, texts[3], "Give %s <size=120%><sprite=3></size>."),
+    ]) == ["back.csv: 4 accepted"]
+  })
+}
+
 test "if one file can't be read, none is received" {
   in_studio(() => {
     _ = output_of("order")
