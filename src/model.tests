@@ -17,12 +17,13 @@ import ./status { Status }
 import ./studio { Policy, Studio }
 
 // Drafts with the same `gist` have the same words.
-pub table Draft | text: Str                        | context: Str | words: Int | gist: Str | placeholder: Str {
+pub table Draft | text: Str                        | context: Str | words: Int | gist: Str | placeholders: Str {
   open          | "Öppna den stora porten"         | "Vakt"       | 4          | "open"    | ""
   open_royally  | "Öppna den stora porten"         | "Kung"       | 4          | "open"    | ""
   open_by_name  | `Öppna den stora porten {namn}!` | "Vakt"       | 4          | "open"    | `{namn}`
   shut          | "Stäng den stora porten"         | "Vakt"       | 4          | "shut"    | ""
   yes           | "Ja %s"                          | ""           | 1          | "yes"     | "%s"
+  press         | "Tryck <sprite=%d> %s"           | ""           | 1          | "press"   | "<sprite=%d> %s"
   pause         | "..."                            | ""           | 0          | ""        | ""
 }
 
@@ -115,8 +116,8 @@ pub type BillSize = zero | same | a_cent_less | a_cent_more | all_due | a_cent_o
 pub type Edits = List<(Id, Draft?)> where it.size <= 3
 pub type Days = Int where 0 <= it <= 3
 
-// What a translator does with a line's placeholder, or with the whole cell.
-pub type Care = keeps | drops | doubles | leaves_blank | leaves_error
+// What a translator does with a line's placeholders, or with the whole cell.
+pub type Care = keeps | drops | doubles | swaps | leaves_blank | leaves_error
 
 pub data Sent {
   vendor: Vendor,
@@ -274,14 +275,16 @@ fn priced(vendor: Vendor, batch: [Sent]) -> (List<Text>, Int) {
 // Returns a translation, and what's wrong with it. It has the day in it, so that corrections show.
 fn Sent.translated(self, care: Care, day: Int) -> (Text, Fault?) {
   text = "{@draft.name} in {@language.name} on day {day}"
-  placeholder = @draft.placeholder
+  placeholders = @draft.placeholders
+  (first, others) = placeholders.cut(' ')
   match care {
     :leaves_blank => ("\u{200b}", :blank)
-    :leaves_error if placeholder == "" => ("#NAME?", :spreadsheet_error)
-    :drops if placeholder != "" => (text, :bad_placeholders(:missing(placeholder)))
-    :doubles if placeholder != "" =>
-      (text + placeholder.repeat(2), :bad_placeholders(:extra(placeholder)))
-    else => (text + placeholder, none)
+    :leaves_error if placeholders == "" => ("#NAME?", :spreadsheet_error)
+    :drops if placeholders != "" => (text, :bad_placeholders(:missing(first)))
+    :doubles if placeholders != "" =>
+      (text + placeholders.repeat(2), :bad_placeholders(:extra(first)))
+    :swaps if others is some(second) => (text + second + first, :bad_placeholders(:reordered))
+    else => (text + placeholders, none)
   }
 }
 
@@ -341,7 +344,7 @@ pub fn Model.test_build(self, language: Language) -> List<Text> {
   @game.map((id, draft) => {
     var text: Text = draft.text
     for item in @sent {
-      fits = item.draft.placeholder == draft.placeholder
+      fits = item.draft.placeholders == draft.placeholders
       if item.id == id and item.language == language and fits {
         text = item.sound_translation() else text
       }

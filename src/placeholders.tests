@@ -49,6 +49,48 @@ test "unnumbered placeholders of any kind have to stay in order" {
   expect check("{first} har {second}", "{second} hat {first}") == :reordered
 }
 
+table Value | text: Str  | takes_next_argument: Bool {
+  string    | "%s"       | true
+  number    | "%d"       | true
+  hex       | "#%06x"    | true
+  share     | "%.1f%%"   | true
+  bare      | `{}`       | true
+  formatted | `{:x}`     | true
+  aligned   | `{:0>6}`   | true
+  second    | `{a}_%d`   | true
+  numbered  | "%1$d"     | false
+  indexed   | `{0}`      | false
+  padded    | `{0:>6}`   | false
+  named     | `{{namn}}` | false
+  date      | `{dag:%d}` | false
+  fixed     | "3"        | false
+  percent   | "120%"     | false
+  escaped   | "%%s"      | false
+  braces    | `{{}}`     | false
+}
+
+table Place | before: Str  | after: Str {
+  prose     | ""           | ""
+  value     | "<sprite="   | ">"
+  attribute | `<a b=1 c="` | `" />`
+  end_tag   | "</h"        | ">"
+}
+
+fn line_with(values: [(Value, Place)]) -> Text {
+  values.map(((value, place)) => "{place.before}{value.text}{place.after}").join(" och ")
+}
+
+test "a shuffled line passes just if each of the game's arguments still lands in its own place" (
+  drawn: List<((Value, Place), u8)>,
+) {
+  source = drawn.map(pair => pair.0)
+  shuffled = drawn.sorted_by(pair => pair.1).map(pair => pair.0)
+  is_in_order =
+    source.filter(it => it.0.takes_next_argument) == shuffled.filter(it => it.0.takes_next_argument)
+  expect check(line_with(source), line_with(shuffled))
+    == if is_in_order { none } else { :reordered }
+}
+
 test "a translation may not lose, rename or add one" {
   expect check(`Hej {name}`, "Hallo") == :missing(`{name}`)
   expect check(`Hej {name}`, `Hallo {Name}`) == :missing(`{name}`)
