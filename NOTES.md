@@ -24,6 +24,8 @@
     at once or an old ledger put back.
 12. A draft has each current line exactly once, and each finished line just as `export` gives it.
 13. Making a draft changes nothing about what we order or owe.
+14. No exported translation has its unnumbered placeholders out of order, whether or not they're
+    inside tags.
 
 ## Other rules
 - Every change of case, punctuation or spacing is a new wording. How "å" or a line break is stored
@@ -33,7 +35,7 @@
 - A % is prose in "50 %-skada", and where it follows a digit and has a flag, as in "10%+dubbel".
   But the typo "100%säker" has a `%s`, "50 %ige" has a `%i`, and the Turkish "%50lik" has a `%50li`.
 - ICU's nested plurals aren't understood, so a translation can lose them. `{{}}` is prose, and
-  `{{{name}}}` has the placeholder `{name}`.
+  `{{{name}}}` has the placeholder `{name}`. A % in braces is part of the name, so `{dag:%d}` may move.
 - Tags may overlap, and their names are case-sensitive. `<b/>` opens nothing. Once a closing tag is
   too early anywhere in the source, it may be anywhere in the translation.
 - A line that's only a stage direction in angle brackets has no words, so it's exported in Swedish.

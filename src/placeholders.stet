@@ -73,6 +73,13 @@ fn is_percentage(options: [u8], follows_digit: Bool) -> Bool {
   options.ends_with("-") or (follows_digit and options.find_in(flags) is not none)
 }
 
+// Returns the placeholders inside a tag. The added brace closes one that the tag's end cuts short,
+// since `<color=#{:0>6x}>` is taken to end at its first >.
+fn held_by(placeholder: Str) -> List<Text> {
+  inside = placeholder.strip_prefix("<") else return []
+  if inside.find_in(openers) is none { [] } else { split(inside + "}").placeholders }
+}
+
 pub type Mismatch = missing(Text) | extra(Text) | reordered
 
 // Says what's wrong with a translation's placeholders, if anything.
@@ -105,6 +112,10 @@ pub spec fn agree(source: [Text], translated: [Text]) -> Bool {
 }
 
 spec fn is_unnumbered(placeholder: Text) -> Bool {
+  lacks_number(placeholder) or any held in held_by(placeholder) { lacks_number(held) }
+}
+
+spec fn lacks_number(placeholder: Text) -> Bool {
   if placeholder.starts_with("%") {
     not placeholder.has('$')
   } else {
@@ -143,6 +154,12 @@ fn uses_of(placeholders: [Text], wanted: Str) -> Int {
 
 // The game fills these in from left to right, so they can't change places.
 fn is_positional(placeholder: Text) -> Bool {
+  claim result == is_unnumbered(placeholder)
+
+  takes_next_argument(placeholder) or held_by(placeholder).any(takes_next_argument)
+}
+
+fn takes_next_argument(placeholder: Text) -> Bool {
   placeholder == "\{}"
     or placeholder.starts_with("\{:")
     or (placeholder.starts_with("%") and not placeholder.has('$'))

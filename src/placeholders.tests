@@ -57,7 +57,7 @@ table Value | text: Str  | takes_next_argument: Bool {
   bare      | `{}`       | true
   formatted | `{:x}`     | true
   aligned   | `{:0>6}`   | true
-  second    | `{a}_%d`   | true
+  second    | `{a}_%u`   | true
   numbered  | "%1$d"     | false
   indexed   | `{0}`      | false
   padded    | `{0:>6}`   | false
