@@ -550,6 +550,38 @@ test "a tag that holds an unnumbered placeholder has to stay in order, and other
   })
 }
 
+test "an apostrophe that the translator typed is exported, unless it's just like a sheet's mark" {
+  in_studio(() => {
+    _ = order_texts([
+      "- Jag har 10 guld.",
+      "80-talsmusik",
+      `Hej {0}.`,
+      "– Hej!",
+      "1/2",
+      "”+5 styrka”",
+      "+5 styrka",
+    ])
+    expect receive_rows([
+      (1, "'- Jag har 10 guld.", "'I have 10 gold.'"),
+      (2, "80-talsmusik", "'80s music"),
+      (3, `Hej {0}.`, `'Hello {0}.'`),
+      (4, "– Hej!", "'- Hello!"),
+      (5, "'1/2", "'1/2"),
+      (6, "”+5 styrka”", "''+5 Strength'"),
+      (7, "'+5 styrka", "'+5 Strength'"),
+    ]) == ["back.csv: 7 accepted"]
+    expect output_of("export de")[1..] == [
+      "1,'I have 10 gold.'",
+      "2,'80s music",
+      `3,'Hello {0}.'`,
+      "4,- Hello!",
+      "5,1/2",
+      "6,'+5 Strength'",
+      "7,+5 Strength'",
+    ]
+  })
+}
+
 test "if one file can't be read, none is received" {
   in_studio(() => {
     _ = output_of("order")
