@@ -117,7 +117,7 @@ pub type Edits = List<(Id, Draft?)> where it.size <= 3
 pub type Days = Int where 0 <= it <= 3
 
 // What a translator does with a line's placeholders, or with the whole cell.
-pub type Care = keeps | drops | doubles | swaps | leaves_blank | leaves_error
+pub type Care = keeps | drops | doubles | swaps | quotes | leaves_blank | leaves_error
 
 pub data Sent {
   vendor: Vendor,
@@ -284,6 +284,7 @@ fn Sent.translated(self, care: Care, day: Int) -> (Text, Fault?) {
     :doubles if placeholders != "" =>
       (text + placeholders.repeat(2), :bad_placeholders(:extra(first)))
     :swaps if others is some(second) => (text + second + first, :bad_placeholders(:reordered))
+    :quotes => ("'{text}{placeholders}'", none)
     else => (text + placeholders, none)
   }
 }

@@ -76,3 +76,62 @@ test "any text survives the trip through an order sheet" (choices: List<u8>) {
 }
 
 test "a comma in a cell isn't taken for the separator" { expect_round_trip("\r-,1", ';') }
+
+// Returns the translation that's kept when this cell comes back.
+fn kept_for(cell: Str) -> Text {
+  line = Line { id: "a", wording: Wording("Hej", "") }
+  var ordered = Ledger()
+  _ = send(edit ordered, line)
+  sheet = "item,text,context,translation\n1,Hej,,\"{cell.replace(`"`, `""`)}\""
+  _ = receive(edit ordered, sheet, Set())
+  ordered.translation(line, "de") else panic("the cell should be accepted")
+}
+
+fn cell_showing(translation: Str) -> Text {
+  sheet = sheets.write(["item", "earlier_translation"], [["1", translation]])
+  csv.rows(sheet, ',')[1][1]
+}
+
+// Counts the apostrophes before each other byte, and at the end.
+fn apostrophes_in(text: Str) -> List<Int> {
+  var counts: List<Int> = [0]
+  for byte in text.bytes {
+    if byte == '\'' { counts[counts.size - 1] += 1 } else { counts.push(0) }
+  }
+
+  counts
+}
+
+const phrases: List<Text> = [
+  "Hi", "80s", "I have 10", "12", "007", "1/2", "5%", "true", "- Hi", "+5 Strength", "-5", "=", "@",
+  "sep=",
+]
+
+const joints: List<Text> = ["", " ", "'", "\"", ",", ";", "\t", "\n"]
+
+data Phrase { apostrophes: u8, words: u8, joint: u8 }
+type Phrases = List<Phrase> where 1 <= it.size <= 4
+
+fn Phrase.typed(self) -> Text {
+  "'".repeat(@apostrophes % 3)
+    + phrases[Int(@words) % phrases.size]
+    + joints[Int(@joint) % joints.size]
+}
+
+test "a translation loses nothing but the marks that our own sheet would show it with" (
+  drawn: Phrases,
+) {
+  typed = drawn.map(phrase => phrase.typed()).join("")
+  kept = kept_for(typed)
+  expect kept.replace("'", "") == typed.replace("'", "")
+  (fewest, most) = (apostrophes_in(kept), apostrophes_in(cell_showing(kept)))
+  for at, count in apostrophes_in(typed) { expect fewest[at] <= count <= most[at] }
+
+  // So there's a way to type any translation.
+  expect kept_for(cell_showing(typed)) == typed
+}
+
+test "each line's apostrophe is judged by itself" {
+  expect kept_for(each("'- Hi\n- Ho", "- Hi\n'- Ho", "'- Hi\r\n'- Ho")) == "- Hi\n- Ho"
+  expect kept_for("'80s music?\n'- Yes") == "'80s music?\n- Yes"
+}
