@@ -26,6 +26,7 @@
 13. Making a draft changes nothing about what we order or owe.
 14. No exported translation has its unnumbered placeholders out of order, whether or not they're
     inside tags.
+15. `receive` takes off no ' that our own sheet wouldn't have put there.
 
 ## Other rules
 - Every change of case, punctuation or spacing is a new wording. How "å" or a line break is stored
@@ -77,8 +78,9 @@
   A cell with only spaces and invisible characters is blank.
 - `receive` doesn't check the language, so it accepts French that was typed into the German sheet.
 - If one of the files given to `receive` can't be read, nothing is kept from any of them.
-- CSV that comes in may have commas, semicolons or tabs. In a vendor's sheet, a cell that a
-  spreadsheet would run or convert, such as "- Hej", gets a ' before it, which `receive` takes off.
+- CSV that comes in may have commas, semicolons or tabs.
+- Each ' in a returned cell is judged by itself, so `'- Hi` loses its mark even if the cell's second
+  line, `- Ho`, lacks one. Rule 15 covers a row's `text` and `context` too.
 - `order`, `receive` or `invoice` can exit with 2 after saving, if its files or its report can't be
   written.
 - After a crash or a failure, the next of those three puts the rest of that run's files in the

@@ -118,6 +118,12 @@ as `<sprite=3>` and `<sprite=%1$d>`, may move. After that, `receive` refuses:
 parentheses. Braces with a space inside, such as `{player name}` or `{{ name }}`, aren't checked, so
 a translation can lose them.
 
+**For translators:** our sheets put a ' before a cell that a spreadsheet would run or convert, such
+as `- Hello!` or `1/2`. `receive` takes a ' off only where a sheet would have put one, so `'80s music`
+is kept as typed. But `'+5 Strength'` looks just like a marked cell, and loses its first '. To keep
+it, type `''+5 Strength'`. The same goes for a ' between a line break, tab, comma or semicolon and
+one of `+-=@`. A translation that's already kept doesn't change until its sheet is received again.
+
 An older ledger may have a translation that `receive` would now refuse, or take as blank. It stays
 there, but finishes no line and is never a match, and its item is neither canceled nor ordered again.
 `status` counts the line as away, and `status de` says why. To mend it, `receive` a sound row for

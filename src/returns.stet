@@ -43,11 +43,11 @@ fn receive_row(edit ordered: Ledger, row: Row, in_game: Set<Wording>) -> Verdict
     ordered.items == old ordered.items
   }
 
-  translation = lines.normalize(csv.unescape_formula(row.translation))
+  translation = lines.normalize(sheets.unmarked(row.translation))
   if faults.looks_blank(translation) { return :blank }
 
   number = row.item.trim().to_int() else fail Refusal.unknown_item
-  wording = Wording(csv.unescape_formula(row.text), csv.unescape_formula(row.context))
+  wording = Wording(sheets.unmarked(row.text), sheets.unmarked(row.context))
   match ordered.accept(number, wording, translation) {
     :returned(earlier) if earlier == translation => :unchanged
     _ if not in_game.has(wording) => :outdated
@@ -64,4 +64,4 @@ spec fn is_filed_at(row: Row, items: [Item], at: Int) -> Bool {
     and item.progress == :returned(as_read(row.translation))
 }
 
-spec fn as_read(cell: Str) -> Text { lines.normalize(csv.unescape_formula(cell)) }
+spec fn as_read(cell: Str) -> Text { lines.normalize(sheets.unmarked(cell)) }

@@ -2,6 +2,7 @@ import ./batching
 import ./config
 import ./documents
 import ./lines { Line }
+import ./placeholders
 
 // Orders one line into German, and returns the sheet that the vendor gets.
 fn send(edit ordered: Ledger, line: Line) -> Text {
@@ -79,10 +80,11 @@ test "a comma in a cell isn't taken for the separator" { expect_round_trip("\r-,
 
 // Returns the translation that's kept when this cell comes back.
 fn kept_for(cell: Str) -> Text {
-  line = Line { id: "a", wording: Wording("Hej", "") }
+  text = "Hej" + placeholders.split(cell).placeholders.join(" ")
+  line = Line { id: "a", wording: Wording(text, "") }
   var ordered = Ledger()
   _ = send(edit ordered, line)
-  sheet = "item,text,context,translation\n1,Hej,,\"{cell.replace(`"`, `""`)}\""
+  sheet = "item,text,context,translation\n1,{text},,\"{cell.replace(`"`, `""`)}\""
   _ = receive(edit ordered, sheet, Set())
   ordered.translation(line, "de") else panic("the cell should be accepted")
 }

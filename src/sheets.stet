@@ -53,3 +53,16 @@ pub fn write(header: [Text], rows: [List<Text>]) -> Text {
   for row in rows { writer.write_row(row) }
   "\u{feff}{writer.take_text()}"
 }
+
+// Takes off each ' that `write` would have put in this cell, and no others. `csv.unescape_formula`
+// alone also takes the one in "'80s music", since a column of codes would have marked that.
+pub fn unmarked(cell: Str) -> Text {
+  text = csv.unescape_formula(cell)
+  if not cell.starts_with("'") { return text }
+
+  sheet = write([text], [])
+  written = sheet.trim_prefix("\u{feff}").trim_prefix("\"")
+  if leading_apostrophes(written) < leading_apostrophes(cell) { "'{text}" } else { text }
+}
+
+fn leading_apostrophes(text: Str) -> Int { text.bytes.skip(0, "'") }
