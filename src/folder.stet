@@ -92,10 +92,17 @@ fn save_issued(record: Issued) {
   io.save("issued.json", json.encode(record))
 }
 
+spec fn is_known_not_to_be_linked() -> Bool {
+  last file_details.metadata(follow: false) returned found and found?.kind != :link
+}
+
 // Refuses an old copy of the ledger.
 pub fn load_latest() -> Studio {
   // A reader has no lock. In this order, another run can't make the ledger look old to it.
   claim before load() { read_issued returned _ }
+
+  // It's this folder's own, so the folder's lock and issued.json cover all who can change it.
+  claim before load() { is_known_not_to_be_linked() }
 
   // It has every order and notice that was issued, and every invoice and change to one.
   claim if succeeds {
@@ -126,6 +133,9 @@ pub fn change<T, E>(action: fn(edit Studio) -> T fails E) -> (T, List<Address>) 
   claim before write_pending(document) {
     last save(saved) returned _ and saved.unwritten.has(document)
   }
+
+  // Not even a lock is made for a ledger that's a link.
+  claim before io.lock { is_known_not_to_be_linked() }
 
   // Nothing that reaches the outbox can be written again.
   claim before move_to_outbox(_) { last save(saved) returned _ and saved.unwritten.is_empty() }
