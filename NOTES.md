@@ -27,6 +27,7 @@
 14. No exported translation has its unnumbered placeholders out of order, whether or not they're
     inside tags.
 15. `receive` takes off no ' that our own sheet wouldn't have put there.
+16. Nothing is ordered twice because two folders share a ledger through a symbolic link.
 
 ## Other rules
 - Every change of case, punctuation or spacing is a new wording. How "å" or a line break is stored

@@ -80,7 +80,10 @@ Orders from earlier releases have no prices, so `account` only names them and th
   charges for canceled work (0 unless given). A line is held back while it has changed `changes`
   times in the last `days` days (2 in 7 unless given). See example/settings.json.
 - **ledger.json** remembers every order, translation and invoice. Back it up. Don't let an earlier
-  release `order` or `receive` here, since it would drop the prices and the invoices.
+  release `order` or `receive` here, since it would drop the prices and the invoices. If it's a
+  symbolic link, `order` (even a dry run), `receive`, `account` and `invoice` exit with 2 and change
+  nothing, though `status` and `export` work. Share the whole folder instead. That can be reached
+  through a link, and outbox/ can be one.
 - **ledger.pending/** has the files that are on their way to the outbox. Leave it alone, and keep it
   with ledger.json.
 - **issued.json** has the numbers of the last order and notice, and every change to an invoice. Leave
@@ -195,6 +198,8 @@ Proved:
 - **Old copies.** A ledger that lacks an order, a notice or an invoice's change that issued.json
   records is never changed or ordered from. issued.json is brought up to date after the ledger is
   saved, and before any vendor's file is written or a change is reported as done.
+- **Links.** The ledger is changed or ordered from only after a look for a symbolic link has found
+  none. That it's ledger.json that's looked at is only tested.
 
 Checked each time, since ledger.json could have been edited: on loading it, that nothing is ordered
 twice, and on working out an account, that each row has just the words and the amount of the estimate.
@@ -211,11 +216,11 @@ Only tested:
 - Reading each file, and laying out and addressing the sheets, estimates, notices and reports. That
   includes the counts of held lines, and what `export` prints, with or without `--draft`.
 - Gathering each order's items for the table of all orders, that table's totals, the order in which
-  invoices are listed, and that `account` refuses an old copy.
+  invoices are listed, and that `account` refuses an old copy or a link.
 - The command line, and handing the proved rules the right lines, settings, options and day.
 - That a kill, a power cut, a failing disk or two runs at once can't lose an order or place it twice,
   and that each file reaches the outbox once. NOTES.md has the exception. Runs take turns only within
-  one folder, so don't share ledger.json between folders by a link.
+  one folder, so don't share ledger.json by a hard link or a copy, which isn't noticed.
 - That none of those makes the ledger look like an old copy, and that no file comes twice when an
   earlier ledger is put back.
 - That none of those, even with an earlier ledger put back, loses an invoice unnoticed once a command

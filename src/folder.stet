@@ -92,16 +92,23 @@ fn save_issued(record: Issued) {
   io.save("issued.json", json.encode(record))
 }
 
+// Two folders that shared a ledger would each have their own lock, and could both order at once.
+fn refuse_if_linked() {
+  if file_details.metadata("ledger.json", follow: false)?.kind == :link {
+    fail error.other("ledger.json is a symbolic link. Share the whole folder instead")
+  }
+}
+
 spec fn is_known_not_to_be_linked() -> Bool {
   last file_details.metadata(follow: false) returned found and found?.kind != :link
 }
 
-// Refuses an old copy of the ledger.
+// Refuses an old copy of the ledger, or a link in its place.
 pub fn load_latest() -> Studio {
   // A reader has no lock. In this order, another run can't make the ledger look old to it.
   claim before load() { read_issued returned _ }
 
-  // It's this folder's own, so the folder's lock and issued.json cover all who can change it.
+  // It's never another folder's ledger, reached through a link.
   claim before load() { is_known_not_to_be_linked() }
 
   // It has every order and notice that was issued, and every invoice and change to one.
@@ -112,6 +119,7 @@ pub fn load_latest() -> Studio {
       and record.invoices.is_prefix_of(result.invoices)
   }
 
+  refuse_if_linked()
   so_far = read_issued()
   var state = load()
   if so_far.check(state) is some(old_copy) { fail old_copy }
@@ -182,6 +190,7 @@ pub fn change<T, E>(action: fn(edit Studio) -> T fails E) -> (T, List<Address>) 
     every address in result.1 { move_to_outbox(address) returned _ }
   }
 
+  refuse_if_linked()
   _lock = io.lock("ledger.lock")
   var state = load_latest()
   first_new = state.unwritten.size
