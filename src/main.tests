@@ -583,6 +583,19 @@ test "an apostrophe that the translator typed is exported, unless it's just like
   })
 }
 
+test "an ellipsis after a percentage is prose, but a precision is still a placeholder" {
+  texts: List<Text> = ["Laddar 99%...snart klart!", `Laddar %.1f MB, {n}%...klart!`, "Klart!"]
+  in_studio(() => {
+    ordered = order_texts(texts)
+    expect receive_rows([
+      (1, texts[0], "Loading 99%... almost done!"),
+      (2, texts[1], `Loading {n}%...done!`),
+      (2, texts[1], `Loading %.1f MB, {n}%...done!`),
+    ]) == ["back.csv: 2 accepted, 1 refused", "  row 3, item 2: the translation is missing %.1f"]
+    expect ordered == ["Order 1 to nordord: 7 words, 10.50 SEK"]
+  })
+}
+
 test "if one file can't be read, none is received" {
   in_studio(() => {
     _ = output_of("order")
