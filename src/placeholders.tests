@@ -163,6 +163,31 @@ test "straight after a digit, %i, %u and %x are prose, but %s, %d and %f aren't"
   }
 }
 
+table Pause    | text: Str {
+  two_points   | ".."
+  ellipsis     | "..."
+  one_sign     | "…"
+  countdown    | ".3.2.1"
+  trailing_off | "-..."
+  full_stop    | ". "
+  comma        | ","
+  cry          | "!"
+  dash         | "–"
+  space        | " "
+}
+
+type Pauses = List<Pause> where 1 <= it.size <= 3
+
+test "however a sentence pauses after a percentage, the next word is prose" (pauses: Pauses) {
+  for amount in ["99", "99 ", `{n}`, "<b>9</b>"] {
+    for word in ["snart", "done", "fast", "inte", "ute", "xp", "lite", "10s", "klart"] {
+      rest = "%{pauses.map(pause => pause.text).join("")}{word}"
+      alone = split(amount)
+      expect split(amount + rest) == Parts { ..alone, prose: alone.prose + rest }
+    }
+  }
+}
+
 test "a name in three braces is an ordinary one, between doubled signs" {
   expect split(`{{{namn}}}`).placeholders == [`{namn}`]
 }
