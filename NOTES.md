@@ -36,6 +36,7 @@
   and one inside a word splits it, so `<b>svärd</b>et` is charged as two.
 - A % is prose in "50 %-skada", and where it follows a digit and has a flag, as in "10%+dubbel".
   But the typo "100%säker" has a `%s`, "50 %ige" has a `%i`, and the Turkish "%50lik" has a `%50li`.
+  With just one point and no space, "99%.snart" has a `%.s`.
 - ICU's nested plurals aren't understood, so a translation can lose them. `{{}}` is prose, and
   `{{{name}}}` has the placeholder `{name}`. A % in braces is part of the name, so `{dag:%d}` may move.
 - Tags may overlap, and their names are case-sensitive. `<b/>` opens nothing. Once a closing tag is

@@ -107,10 +107,13 @@ edit, and the sheet shows the earlier translation beside the line.
 
 Placeholders are `{name}` and `{{name}}`, tags such as `<b>` and `</b>`, colors such as `<#ff0000>`,
 and `%s`, `%d`, `%f`, `%i`, `%u` and `%x`, also as `%1$s`, `%.2f`, `%+d`, `%-10s` or `%ld`. Straight
-after a digit, as in "50%ige", `%i`, `%u` and `%x` are prose. A translation has to have each
-placeholder as often as its source does, and no others. Unnumbered ones such as `%s` and `{}` have to
-stay in order, and a tag that holds one, such as `<color=%s>`, is itself unnumbered. Other tags, such
-as `<sprite=3>` and `<sprite=%1$d>`, may move. After that, `receive` refuses:
+after a digit, as in "50%ige", `%i`, `%u` and `%x` are prose. So is a % with more than one point, as in
+"99%...snart".
+
+A translation has to have each placeholder as often as its source does, and no others. Unnumbered ones
+such as `%s` and `{}` have to stay in order, and a tag that holds one, such as `<color=%s>`, is itself
+unnumbered. Other tags, such as `<sprite=3>` and `<sprite=%1$d>`, may move. After that, `receive`
+refuses:
 - **A spreadsheet error,** unless the source begins with `#`. That's a cell which, trimmed, is `#N/A`,
   or begins with `#`, has no space and ends in `?` or `!`.
 - **A lone %,** which is neither doubled nor in a placeholder, if the source has `%%` and no lone %.

@@ -68,9 +68,12 @@ fn leading_size(rest: [u8], follows_digit: Bool) -> Int? {
   }
 }
 
-// Tells the prose in "10%+dubbel" or "50 %-skada" from a flag. printf's "-" goes with a width.
+// Tells the prose in "50 %-skada", "99%...snart" or "10%+dubbel" from printf's options, where a "-"
+// goes with a width and there's at most one point.
 fn is_percentage(options: [u8], follows_digit: Bool) -> Bool {
-  options.ends_with("-") or (follows_digit and options.find_in(flags) is not none)
+  options.ends_with("-")
+    or options.count(sign => sign == '.') > 1
+    or (follows_digit and options.find_in(flags) is not none)
 }
 
 // Returns the placeholders inside a tag. The added brace closes one that the tag's end cuts short,
