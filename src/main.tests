@@ -596,6 +596,27 @@ test "an ellipsis after a percentage is prose, but a precision is still a placeh
   })
 }
 
+test "a tag that begins with a Swedish letter has to be kept, and is never ordered" {
+  heading = "<överskrift>Kapitel ett</överskrift>"
+  in_studio(() => {
+    ordered = order_texts([heading, "Här är din nya värja", "<öppnar dörren>"])
+    expect receive_rows([
+      (1, heading, "Chapter one"),
+      (1, heading, "</överskrift>Chapter one<överskrift>"),
+      (1, heading, "<överskrift>Chapter one</överskrift>"),
+      (2, "Här är din nya värja", "New <épée>"),
+    ])
+      == [
+        "back.csv: 2 refused, 2 accepted",
+        "  row 2, item 1: the translation is missing <överskrift>",
+        "  row 3, item 1: the translation has </överskrift> too early",
+      ]
+    expect ordered == ["Order 1 to nordord: 7 words, 10.50 SEK"]
+    expect output_of("export de")[1..]
+      == ["1,<överskrift>Chapter one</överskrift>", "2,New <épée>", "3,<öppnar dörren>"]
+  })
+}
+
 test "if one file can't be read, none is received" {
   in_studio(() => {
     _ = output_of("order")
