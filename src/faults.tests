@@ -68,6 +68,8 @@ table Tag    | text: Str     | opens: Str | closes: Str {
   end_color  | "</color>"    | ""         | "color"
   link       | "<a href=b/>" | "a"        | ""
   end_link   | "</a >"       | ""         | "a"
+  over       | "<över>"      | "över"     | ""
+  end_over   | "</över>"     | ""         | "över"
   name       | `{b}`         | ""         | ""
 }
 

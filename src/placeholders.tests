@@ -73,6 +73,7 @@ table Place | before: Str  | after: Str {
   prose     | ""           | ""
   value     | "<sprite="   | ">"
   attribute | `<a b=1 c="` | `" />`
+  swedish   | "<Öga="      | ">"
   end_tag   | "</h"        | ">"
 }
 
@@ -186,6 +187,18 @@ test "however a sentence pauses after a percentage, the next word is prose" (pau
       expect split(amount + rest) == Parts { ..alone, prose: alone.prose + rest }
     }
   }
+}
+
+test "a tag begins with any letter of the Swedish alphabet, and with no other character" {
+  opener = each("<", "</")
+  var initials = ""
+  for code in 0..0x1_0000 {
+    initial = Char.of(u32(code)) else continue
+    tag = "{opener}{initial}-rubrik>"
+    if split(tag).placeholders == [tag] { initials.push_char(initial) }
+  }
+
+  expect initials == "ABCDEFGHIJKLMNOPQRSTUVWXYZabcdefghijklmnopqrstuvwxyzÄÅÖäåö"
 }
 
 test "a name in three braces is an ordinary one, between doubled signs" {
