@@ -108,7 +108,7 @@ edit, and the sheet shows the earlier translation beside the line.
 Placeholders are `{name}` and `{{name}}`, tags such as `<b>` and `</b>`, colors such as `<#ff0000>`,
 and `%s`, `%d`, `%f`, `%i`, `%u` and `%x`, also as `%1$s`, `%.2f`, `%+d`, `%-10s` or `%ld`. Straight
 after a digit, as in "50%ige", `%i`, `%u` and `%x` are prose. So is a % with more than one point, as in
-"99%...snart".
+"99%...snart". A tag's name begins with a to z, å, ä or ö, in either case, so `<épée>` is prose.
 
 A translation has to have each placeholder as often as its source does, and no others. Unnumbered ones
 such as `%s` and `{}` have to stay in order, and a tag that holds one, such as `<color=%s>`, is itself

@@ -50,9 +50,9 @@ fn leading_size(rest: [u8], follows_digit: Bool) -> Int? {
       if end > 1 and inside.get(end) == '>' { end + 2 } else { none }
     }
     '<' => {
-      initial = try (inside.strip_prefix("/") else inside).first()
+      (initial, _) = try (inside.strip_prefix("/") else inside).decode_char(0)
       end = try inside.find_in(tag_enders)
-      if initial.is_letter() and inside[end] == '>' { end + 2 } else { none }
+      if is_swedish_letter(initial) and inside[end] == '>' { end + 2 } else { none }
     }
     '%' => {
       options = inside[..inside.skip(0, format_options)]
@@ -66,6 +66,11 @@ fn leading_size(rest: [u8], follows_digit: Bool) -> Int? {
     }
     else => none
   }
+}
+
+// Other letters are left out, since "<épée>" and "<伝説の剣>" are prose.
+fn is_swedish_letter(c: Char) -> Bool {
+  c is 'a'..='z' | 'å' | 'ä' | 'ö' | 'A'..='Z' | 'Å' | 'Ä' | 'Ö'
 }
 
 // Tells the prose in "50 %-skada", "99%...snart" or "10%+dubbel" from printf's options, where a "-"
