@@ -617,6 +617,55 @@ test "a tag that begins with a Swedish letter has to be kept, and is never order
   })
 }
 
+// Its release checked less, dropped an apostrophe, and counted "99%...snart" as two words.
+const lenient_ledger = `{"items": [`
+  + `{"job": {"language": "de", "wording":`
+  + `{"text": "Tryck <sprite=%d> för att prata med %s.", "context": ""}},`
+  + `"line_id": "1", "vendor": "v", "order": 1, "work": {"words": 5, "band": "new"},`
+  + `"progress": {"returned": "To talk to %s, press <sprite=%d>."}},`
+  + `{"job": {"language": "de", "wording": {"text": "Laddar 99%...snart klart!", "context": ""}},`
+  + `"line_id": "2", "vendor": "v", "order": 1, "work": {"words": 4, "band": "new"},`
+  + `"progress": "away"},`
+  + `{"job": {"language": "de", "wording":`
+  + `{"text": "<överskrift>Kapitel ett</överskrift>", "context": ""}},`
+  + `"line_id": "3", "vendor": "v", "order": 1, "work": {"words": 2, "band": "new"},`
+  + `"progress": {"returned": "Chapter one"}},`
+  + `{"job": {"language": "de", "wording": {"text": "80-talsmusik", "context": ""}},`
+  + `"line_id": "4", "vendor": "v", "order": 1, "work": {"words": 1, "band": "new"},`
+  + `"progress": {"returned": "80s music"}}],`
+  + `"history": {"by_id": {}}, "notices_sent": 0, "unwritten": [],`
+  + `"terms": [{"order": 1, "vendor": "v", "currency": "SEK", "minimum": 0, "cancel_fee": 0,`
+  + `"charges": [{"language": "de", "work": {"words": 12, "band": "new"},`
+  + `"rate": 1, "discount": 0, "amount": 12}]}]}`
+
+test "an earlier release's translations are judged anew, but its order keeps its words and prices" {
+  texts: List<Text> = [
+    "Tryck <sprite=%d> för att prata med %s.",
+    "Laddar 99%...snart klart!",
+    "<överskrift>Kapitel ett</överskrift>",
+    "80-talsmusik",
+  ]
+  in_studio(() => {
+    write_file("ledger.json", lenient_ledger)
+    expect order_texts(texts) == ["No new orders or notices"]
+    expect output_of("export de") == ["id,text", "4,80s music"]
+    expect receive_rows([(2, texts[1], "Loading 99%... almost done!"), (4, texts[3], "'80s music")])
+      == ["back.csv: 1 accepted, 1 corrected"]
+    expect output_of("status de") == [
+      "1  away in order 1, as item 1: the translation has unnumbered placeholders in another order",
+      "3  away in order 1, as item 3: the translation is missing <överskrift>",
+    ]
+    expect output_of("export de --draft")[1..]
+      == ["1,{texts[0]}", "2,Loading 99%... almost done!", "3,{texts[2]}", "4,'80s music"]
+    expect output_of("account 1") == [
+      "language  band  state      words    SEK",
+      "de        new   delivered      5   5.00",
+      "de        new   away           7   7.00",
+      "total                         12  12.00",
+    ]
+  })
+}
+
 test "if one file can't be read, none is received" {
   in_studio(() => {
     _ = output_of("order")
