@@ -1,9 +1,7 @@
 # Notes
 
 ## Open questions
-- **What should a draft have if the translation to borrow doesn't fit the line,** as when a writer has
-  since added or dropped a placeholder? The ticket says to use the highest item, but rule 5 forbids
-  exporting that one. So the line borrows from the highest item that does fit, or else is in Swedish.
+None.
 
 ## Rules that must always hold
 1. The same text and context are never ordered twice for one language, even if only ledger.json is
@@ -44,6 +42,8 @@
 - A line that's only a stage direction in angle brackets has no words, so it's exported in Swedish.
 - A line with no words, such as "...", is never ordered. It's finished, and exported as it is. One
   that an earlier release ordered, such as `{{name}}`, is away until a sound row comes back for it.
+- A draft borrows from the highest item that fits the line, or else is in Swedish. A line with empty
+  text keeps its row.
 - A draft compares ids exactly, and borrows however much the text or context has changed. So an id
   that's reused for another line borrows the old line's translation.
 - Likeness ignores case, placeholders and the punctuation around words, but only the very same text

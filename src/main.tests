@@ -826,6 +826,14 @@ test "a held line borrows, even from an old copy of the ledger, and nothing is s
   })
 }
 
+test "a line with empty text keeps its row in an export and in a draft" {
+  in_studio(() => {
+    write_file("lines.csv", "id,text,context\nn,,\no,Ny värja,")
+    expect output_of("export de") == ["id,text", "n,"]
+    expect output_of("export de --draft") == ["id,text", "n,", "o,Ny värja"]
+  })
+}
+
 test "a draft fails where export does" {
   in_studio(() => {
     expect run_command("export pl --draft")
