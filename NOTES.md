@@ -1,7 +1,8 @@
 # Notes
 
 ## Open questions
-None.
+- **Does the game ever fill in a % inside braces,** as in `{item_%d}`? It's taken not to, since
+  `{dag:%d}` is a date's format. So both may move, and rule 14 doesn't cover them.
 
 ## Rules that must always hold
 1. The same text and context are never ordered twice for one language, even if only ledger.json is
@@ -36,7 +37,7 @@ None.
   But the typo "100%säker" has a `%s`, "50 %ige" has a `%i`, and the Turkish "%50lik" has a `%50li`.
   With just one point and no space, "99%.snart" has a `%.s`.
 - ICU's nested plurals aren't understood, so a translation can lose them. `{{}}` is prose, and
-  `{{{name}}}` has the placeholder `{name}`. A % in braces is part of the name, so `{dag:%d}` may move.
+  `{{{name}}}` has the placeholder `{name}`.
 - Tags may overlap, and their names are case-sensitive. `<b/>` opens nothing. Once a closing tag is
   too early anywhere in the source, it may be anywhere in the translation.
 - A line that's only a stage direction in angle brackets has no words, so it's exported in Swedish.

@@ -180,8 +180,9 @@ Proved:
 - **Minimums.** An order's estimate is its rows' prices or the vendor's minimum, whichever is more,
   and has a top-up only if one was allowed. A cancellation can still add a top-up to its cost.
 - **Placeholders.** A translation passes the placeholder check exactly when it has each one as often
-  as its source does, no others, and the unnumbered ones in order. Every translation that finishes a
-  line has passed. Finding the placeholders in a text is only tested.
+  as its source does, no others, and the unnumbered ones in order, counting each tag that holds one.
+  Every translation that finishes a line has passed. Finding the placeholders in a text, or in a tag,
+  is only tested.
 - **Cancellations.** A run never cancels an item whose wording a current line has, even a held one.
   It cancels every other item, unless a translation has been kept for it, even a broken one. Each item
   that it cancels or reinstates is in a notice to the vendor who was sent it, and a notice lists
@@ -212,6 +213,7 @@ Only tested:
 - Finding placeholders, counting words, putting "å" and line breaks in one form, and choosing a
   line's match and band. The search is compared with trying every earlier line.
 - Recognizing a blank cell, a spreadsheet error, a lone % and a closing tag that's too early.
+- That `receive` takes off just the ' marks that our own sheet would have put in a cell.
 - That ledger.json and issued.json are read back just as they were saved, and that `init` never
   replaces a ledger. Every rule that spans several runs relies on both.
 - Giving each order and notice the next number, and finding a ledger's last order. Noticing an old
