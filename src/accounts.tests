@@ -1,49 +1,44 @@
-import ./batching
-import ./config
+import ./config { Vendor }
+import ./fixtures { line_of, place, vendor_with }
 import ./ledger { Ledger, Progress }
-import ./lines
 
-const settings = `{"vendors": [{"name": "v", "currency": "SEK", "minimum": 3,`
-  + `"rates": {"de": 1.125}, "cancel_fee": 25}]}`
+const without_fee = vendor_with([("de", 1.125)], minimum: 3)
+const with_fee = Vendor { ..without_fee, cancel_fee: 25 }
+const free = Vendor { ..vendor_with([("de", 0)], minimum: 3), cancel_fee: 25 }
 
 // Has one order, with an item of one word for each progress.
-fn studio_with(progress: [Progress], text: Str = settings) -> Studio {
-  game =
-    lines.parse("id,text,context\n" + List.filled_by(progress.size, n => "{n},{n},\n").join(""))
+fn studio_with(progress: [Progress], vendor: Vendor = with_fee) -> Studio {
   var placed = Ledger(), ledger = Ledger()
-  :placed(order) = batching.order_from(edit placed, game, config.parse(text).vendors[0], true)
-    else panic("there's work to order")
+  order = place(edit placed, List.filled_by(progress.size, n => line_of("{n}")), vendor)
   for at, item in placed.items { _ = ledger.add(Item { ..item, progress: progress[at] }) }
   Studio { ledger, terms: [order.terms()] }
 }
 
-fn costs(progress: [Progress], text: Str = settings) -> Text {
+fn costs(progress: [Progress], vendor: Vendor = with_fee) -> Text {
   Figures { delivered, away, fees, top_up, cost, .. } =
-    of_order(studio_with(progress, text), 1).figures
+    of_order(studio_with(progress, vendor), 1).figures
   "{delivered} + {away} + {fees} + {top_up} = {cost}"
 }
 
 test "the shares of a row add up to its amount, though each would round up by itself" {
   expect costs([:returned("Ja"), :away, :away, :away]) == "1.13 + 3.37 + 0.00 + 0.00 = 4.50"
-  expect costs([:returned("Ja"), :away, :away, :canceled], settings.replace(": 25", ": 100"))
+  expect costs([:returned("Ja"), :away, :away, :canceled], Vendor { ..with_fee, cancel_fee: 100 })
     == "1.13 + 2.25 + 1.12 + 0.00 = 4.50"
 }
 
 test "a fee is rounded half up, and there's none unless it's given" {
   canceled = List.filled(4, Progress.canceled)
   expect costs(canceled) == "0.00 + 0.00 + 1.13 + 0.00 = 1.13"
-  expect costs(canceled, settings.replace(`, "cancel_fee": 25`, ""))
-    == "0.00 + 0.00 + 0.00 + 0.00 = 0.00"
+  expect costs(canceled, without_fee) == "0.00 + 0.00 + 0.00 + 0.00 = 0.00"
 }
 
 test "the minimum holds while any item isn't canceled, even a free one" {
   expect costs([:away, :canceled, :canceled]) == "0.00 + 1.13 + 0.56 + 1.31 = 3.00"
-  expect costs([each(:away, :returned("Ja")), :canceled], settings.replace("1.125", "0"))
+  expect costs([each(:away, :returned("Ja")), :canceled], free)
     == "0.00 + 0.00 + 0.00 + 3.00 = 3.00"
 }
 
 test "only what's delivered is due while any item is away, even a free one" {
-  free = settings.replace("1.125", "0")
   expect of_order(studio_with([:returned("Ja"), :canceled, :away]), 1).figures.due == 1.13
   expect of_order(studio_with([:returned("Ja"), :away], free), 1).figures.due == 0
   expect of_order(studio_with([:returned("Ja"), :canceled], free), 1).figures.due == 3

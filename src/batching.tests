@@ -1,30 +1,23 @@
-fn vendor_with(minimum: config.Minimum) -> Vendor {
-  var rates = Map<config.Language, pricing.Rate>()
-  rates["de"] = 1
-  rates["fr"] = 2
-  Vendor { name: "v", currency: "SEK", minimum, rates }
-}
+import ./fixtures { line_of, place, vendor_with }
 
-fn line_of(text: Str, context: Str = "") -> Line {
-  Line { id: "a", wording: Wording(text, context) }
-}
+const rates: List<(config.Language, pricing.Rate)> = [("de", 1), ("fr", 2)]
 
-fn place(edit ordered: Ledger, ready: [Line]) -> List<Text> {
-  :placed(order) = order_from(edit ordered, ready, vendor_with(0), false) else return []
+fn bands_ordered(edit ordered: Ledger, ready: [Line]) -> List<Text> {
+  order = place(edit ordered, ready, vendor_with(rates))
   order.batch.quotes.map(quote => "{quote.job.language} {quote.work.band.name}")
 }
 
 test "lines with one wording are ordered once, and the same text elsewhere is a repeat" {
   var ordered = Ledger()
   ready = [line_of("Ja"), line_of("Ja"), line_of("Ja", "Vakt")]
-  expect place(edit ordered, ready) == ["de new", "de repeat", "fr new", "fr repeat"]
-  expect place(edit ordered, ready).is_empty()
+  expect bands_ordered(edit ordered, ready) == ["de new", "de repeat", "fr new", "fr repeat"]
+  expect order_from(edit ordered, ready, vendor_with(rates), false) is :no_work
 }
 
 test "only a returned translation in the same language earns a discount" {
   var ordered = Ledger()
   first = line_of("Öppna den stora porten")
-  _ = place(edit ordered, [first])
+  _ = bands_ordered(edit ordered, [first])
   _ = ordered.accept(1, first.wording, "Öffne das große Tor")
   ready = [
     line_of("Öppna den stora porten", "Vakt"),
@@ -32,20 +25,22 @@ test "only a returned translation in the same language earns a discount" {
     line_of("Öppna den stora porten!"),
     line_of("Stäng den stora porten"),
   ]
-  expect place(edit ordered, ready).join(", ")
+  expect bands_ordered(edit ordered, ready).join(", ")
     == "de exact, de exact, de close, de similar, fr new, fr repeat, fr new, fr new"
 }
 
 test "a batch waits until its languages together reach the minimum" {
   var ordered = Ledger()
-  expect order_from(edit ordered, [line_of("Ja")], vendor_with(6), false) is :too_small(_)
-  decision = order_from(edit ordered, [line_of("Ja"), line_of("Nej")], vendor_with(6), false)
+  expect order_from(edit ordered, [line_of("Ja")], vendor_with(rates, minimum: 6), false)
+    is :too_small(_)
+  decision =
+    order_from(edit ordered, [line_of("Ja"), line_of("Nej")], vendor_with(rates, minimum: 6), false)
   expect decision is :placed(order) and order.number == 1 and order.batch.estimate.total == 6
 }
 
 test "a top-up sends a small batch, but never an empty one" {
   var ordered = Ledger()
-  expect order_from(edit ordered, [], vendor_with(10), true) is :no_work
-  decision = order_from(edit ordered, [line_of("Ja")], vendor_with(10), true)
+  expect order_from(edit ordered, [], vendor_with(rates, minimum: 10), true) is :no_work
+  decision = order_from(edit ordered, [line_of("Ja")], vendor_with(rates, minimum: 10), true)
   expect decision is :placed(order) and order.batch.estimate.top_up == 7
 }

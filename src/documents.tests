@@ -1,20 +1,19 @@
-import ./config
+import ./config { Vendor }
+import ./fixtures { line_of, place, vendor_with }
 import ./lines { Wording }
+import ./pricing { Discounts }
 
-fn place(edit ordered: Ledger, rows: Str) -> List<Document> {
-  terms = `"name": "v", "currency": "EUR", "minimum": 1, "discounts": {"similar": 25}`
-  vendor =
-    config.parse(`{"vendors": [{` + terms + `, "rates": {"de": 0.1, "fr": 0.11}}]}`).vendors[0]
-  ready = lines.parse("id,text,context\n{rows}")
-  :placed(order) = batching.order_from(edit ordered, ready, vendor, true) else panic("it's new")
-  for_order(order)
+const euro_vendor = Vendor {
+  ..vendor_with([("de", 0.1), ("fr", 0.11)], minimum: 1),
+  currency: "EUR",
+  discounts: Discounts { similar: 25 },
 }
 
 test "an order has a sheet for each language, with the translation to reuse, and an estimate" {
   var ordered = Ledger()
-  _ = place(edit ordered, "a,Ta det röda svärdet,")
+  _ = place(edit ordered, [line_of("Ta det röda svärdet")], euro_vendor)
   _ = ordered.accept(1, Wording("Ta det röda svärdet", ""), "Nimm das rote Schwert")
-  files = place(edit ordered, "a,Ta det blå svärdet,Smed")
+  files = for_order(place(edit ordered, [line_of("Ta det blå svärdet", "Smed")], euro_vendor))
   expect files.map(file => file.name)
     == ["order-0002-de.csv", "order-0002-fr.csv", "order-0002-estimate.txt"]
   expect files.all(file => file.serial() == :order(2))
@@ -38,7 +37,7 @@ test "an order has a sheet for each language, with the translation to reuse, and
 
 test "a notice names each item's order, and no dialogue runs as a formula" {
   var ordered = Ledger()
-  _ = place(edit ordered, "a,- Hej då,Mor")
+  _ = place(edit ordered, [line_of("- Hej då", "Mor")], euro_vendor)
   file = for_notice(Notice { number: 3, vendor: "v", action: :cancel, positions: [1] }, ordered)
   expect file.name == "notice-0003-cancel.csv" and file.serial() == :notice(3)
   expect file.contents.lines()[1] == `"cancel","2","1","fr","a","Mor","'- Hej då","2","new"`

@@ -1,3 +1,4 @@
+import ./fixtures { day, line_of }
 import ./ledger { Job, Progress }
 import ./lines { Wording }
 import ./pricing { Work }
@@ -11,8 +12,7 @@ fn drafted(text: Str, ordered: [(Str, Progress)]) -> Text {
     _ = state.ledger.add(Item { job, line_id: "a", vendor: "v", order: 1, work, progress })
   }
 
-  today = Date.of(2027, 1, 1) else panic("that's a date")
-  rows = of(state, [Line { id: "a", wording: Wording(text, "") }], "de", Hold {}, today)
+  rows = of(state, [line_of(text)], "de", Hold {}, day(0))
   rows[0].text
 }
 

@@ -1,12 +1,10 @@
-fn day(number: Int) -> Date {
-  Date.of(2027, 1, 1)?.plus_days(number) else panic("that's a date")
-}
+import ./fixtures { day, line_of }
 
 // Each run is a day, and the line's text on that day.
 fn is_held(runs: [(Int, Str)], today: Int) -> Bool {
-  var history = History {}, line = Line { id: "a", wording: Wording("", "") }
+  var history = History {}, line = line_of("")
   for (number, text) in runs {
-    line.wording = Wording(text, "")
+    line = line_of(text)
     history.observe([line], day(number))
   }
 

@@ -1,6 +1,4 @@
-fn line_of(text: Str, context: Str = "") -> Line {
-  Line { id: "a", wording: Wording(text, context) }
-}
+import ./fixtures { line_of }
 
 fn item_for(line: Line, language: Str = "de") -> Item {
   job = Job { language, wording: line.wording }

@@ -5,6 +5,7 @@ import json
 import server/scenarios { CommandResult, read_file, remove_file, run_command, write_file }
 import ./batching { Terms }
 import ./documents { Document }
+import ./fixtures { squeezed }
 import ./history { History }
 import ./invoices { Entry }
 import ./ledger { Item }
@@ -41,12 +42,14 @@ fn in_studio(scene: fn()) {
   })
 }
 
-// Runs a command that has to succeed, and returns the lines that it prints.
-fn output_of(arguments: Str) -> List<Text> {
+// Runs a command that has to succeed, and returns what it prints.
+fn stdout_of(arguments: Str) -> Text {
   outcome = run_command(arguments)
   expect (outcome.exit_code, outcome.stderr) == (0, "")
-  outcome.stdout.lines().map(line => copy line)
+  outcome.stdout
 }
+
+fn output_of(arguments: Str) -> List<Text> { stdout_of(arguments).lines().map(line => copy line) }
 
 fn refusal(message: Str) -> CommandResult {
   CommandResult { exit_code: 2, stderr: "batches: {message}\n" }
@@ -1339,11 +1342,6 @@ fn collect_post(policy: Policy) -> List<Document> {
   post
 }
 
-// Returns the lines that a command prints, with single spaces between columns.
-fn rows_of(arguments: Str) -> List<Text> {
-  output_of(arguments).map(line => line.words().list().join(" "))
-}
-
 fn expect_progress_as_in(plain: Model) {
   var counts = List<Text>()
   for language in plain.lineup.languages() {
@@ -1362,13 +1360,13 @@ fn expect_progress_as_in(plain: Model) {
 
     expect output_of("export {language.name}")[1..] == exported
     expect output_of("export {language.name} --draft")[1..] == plain.test_build(language)
-    expect rows_of("status {language.name}") == listed
+    expect squeezed(stdout_of("status {language.name}")) == listed
     unfinished =
       ["away", "held", "waiting"].map(word => "{listed.count(row => row.contains(word))}")
     counts.push("{language.name} {exported.size} {unfinished.join(" ")}")
   }
 
-  expect rows_of("status")[1..] == counts
+  expect squeezed(stdout_of("status"))[1..] == counts
 }
 
 // Commands are slow, so there are few runs, and each has to be long enough to get somewhere.
@@ -1400,7 +1398,7 @@ test "a whole history of commands does just what the model says" (steps: Steps) 
         }
       }
 
-      expect rows_of("account")[1..] == plain.overview()
+      expect squeezed(stdout_of("account"))[1..] == plain.overview()
     }
   })
 }

@@ -2,12 +2,12 @@
 // A vendor knows only what's in the files that it's sent. main.tests plays the same histories
 // through the command line.
 import csv
-import time { Date }
 import ./accounts
 import ./config
 import ./documents { Document }
 import ./drafts
 import ./faults { Fault }
+import ./fixtures { squeezed }
 import ./invoices
 import ./ledger { Ledger }
 import ./lines { Line, Wording }
@@ -457,11 +457,6 @@ pub fn Model.invoice(edit self, bill: Bill) -> (Int, Text, Text) {
   (order, money(cents), "Recorded {subject}: due is {money(@statement(order).figures[7])} SEK\n")
 }
 
-// Returns a table's rows below its header, with single spaces between columns.
-fn body_of(report: Str) -> List<Text> {
-  report.lines()[1..].map(line => line.words().list().join(" "))
-}
-
 // Returns what the files tell the vendors that they're addressed to.
 pub fn read_post(files: [Document]) -> List<Text> {
   var told = List<Text>()
@@ -469,8 +464,8 @@ pub fn read_post(files: [Document]) -> List<Text> {
     [_, serial, kind] = file.name.split('-').list() else panic("a name has three parts")
     number = serial.to_int() else panic("it should be a number")
     if kind == "estimate.txt" {
-      for line in file.contents.lines()[3..] {
-        told.push("{file.vendor}: estimate {number} {line.words().list().join(" ")}")
+      for line in squeezed(file.contents)[3..] {
+        told.push("{file.vendor}: estimate {number} {line}")
       }
 
       continue
@@ -496,10 +491,6 @@ fn cell(sheet: csv.Reader, name: Str) -> Text {
   csv.unescape_formula(sheet.get(name) else panic("a column is missing"))
 }
 
-fn Model.today(self) -> Date {
-  Date.of(2027, 1, 1)?.plus_days(@day) else panic("that's a date")
-}
-
 fn Model.current(self) -> List<Line> {
   @game.map((id, draft) => Line { id: id.name, wording: Wording(draft.text, draft.context) })
 }
@@ -516,7 +507,7 @@ test "the vendors are told, and the game gets, just what the model says" (steps:
   for step in steps {
     model.begin(step)
     terms = config.parse(model.lineup.settings())
-    today = model.today()
+    today = fixtures.day(model.day)
     current = model.current()
     state.ledger = reloaded_with(state.ledger, model.keep_unchecked(step.unchecked))
     if step.policy is some(policy) {
@@ -530,8 +521,8 @@ test "the vendors are told, and the game gets, just what the model says" (steps:
       expect status.of_all(state, current, language.name, terms.hold, today)
           .map(line => copy line.status)
         == model.game.keys().map(id => model.status(id, language))
-      expect body_of(reports.of_draft(drafts.of(state, current, language.name, terms.hold, today)))
-        == model.test_build(language)
+      rows = drafts.of(state, current, language.name, terms.hold, today)
+      expect squeezed(reports.of_draft(rows))[1..] == model.test_build(language)
     }
 
     if step.bill is some(bill) and model.orders > 0 {
@@ -546,9 +537,9 @@ test "the vendors are told, and the game gets, just what the model says" (steps:
       expect printed == answer
     }
 
-    expect body_of(reports.of_overview(accounts.of_all(state))) == model.overview()
+    expect squeezed(reports.of_overview(accounts.of_all(state)))[1..] == model.overview()
     for order in 1..=model.orders {
-      expect body_of(reports.of_account(accounts.of_order(state, order))).sorted()
+      expect squeezed(reports.of_account(accounts.of_order(state, order)))[1..].sorted()
         == model.statement(order).rows.sorted()
     }
   }
@@ -559,7 +550,7 @@ test "an order with a top-up sends every line that was shown as waiting" (steps:
   for step in steps {
     model.begin(step)
     terms = config.parse(model.lineup.settings())
-    today = model.today()
+    today = fixtures.day(model.day)
     current = model.current()
     waiting = current.filter(line => status.of(state, line, "ja", terms.hold, today) is :waiting)
     _ = state.run_round(current, terms, Policy { may_top_up: true }, today)

@@ -1,22 +1,14 @@
-import ./batching
-import ./config
 import ./documents
-import ./lines { Line }
+import ./fixtures { line_of, place, vendor_with }
 import ./placeholders
 
-// Orders one line into German, and returns the sheet that the vendor gets.
-fn send(edit ordered: Ledger, line: Line) -> Text {
-  settings = `{"vendors": [{"name": "v", "currency": "SEK", "minimum": 0, "rates": {"de": 1}}]}`
-  decision = batching.order_from(edit ordered, [line], config.parse(settings).vendors[0], false)
-  :placed(order) = decision else panic("the line is new")
-  documents.for_order(order)[0].contents
-}
+const german_vendor = vendor_with([("de", 1)])
 
 fn verdicts_on(rows: [Text], is_in_game: Bool = true) -> List<Verdict> {
-  wording = Wording("Hej %s", "Mor")
+  line = line_of("Hej %s", "Mor")
   var ordered = Ledger(), in_game = Set<Wording>()
-  _ = send(edit ordered, Line { id: "a", wording })
-  if is_in_game { in_game.add(wording) }
+  _ = place(edit ordered, [line], german_vendor)
+  if is_in_game { in_game.add(line.wording) }
   sheet = "item;text;context;translation\n" + rows.join("\n")
   receive(edit ordered, sheet, in_game).map(checked => checked.verdict)
 }
@@ -59,9 +51,10 @@ const pieces: List<Text> = [
 ]
 
 fn expect_round_trip(text: Str, separator: csv.Separator) {
-  line = Line { id: "a", wording: Wording(text, text) }
+  line = line_of(text, context: text)
   var ordered = Ledger()
-  var cells = csv.rows(send(edit ordered, line), ',')
+  order = place(edit ordered, [line], german_vendor)
+  var cells = csv.rows(documents.for_order(order)[0].contents, ',')
   cells[1][4] = cells[1][3]  // The translator copies the text.
 
   var writer = csv.Writer.for_programs(separator)
@@ -81,9 +74,9 @@ test "a comma in a cell isn't taken for the separator" { expect_round_trip("\r-,
 // Returns the translation that's kept when this cell comes back.
 fn kept_for(cell: Str) -> Text {
   text = "Hej" + placeholders.split(cell).placeholders.join(" ")
-  line = Line { id: "a", wording: Wording(text, "") }
+  line = line_of(text)
   var ordered = Ledger()
-  _ = send(edit ordered, line)
+  _ = place(edit ordered, [line], german_vendor)
   sheet = "item,text,context,translation\n1,{text},,\"{cell.replace(`"`, `""`)}\""
   _ = receive(edit ordered, sheet, Set())
   ordered.translation(line, "de") else panic("the cell should be accepted")

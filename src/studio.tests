@@ -1,24 +1,17 @@
-fn settings_for(vendor: Str, language: Str) -> Config {
-  text = `{"vendors": [{"name": "NAME", "currency": "SEK", "minimum": 0, "rates": {"CODE": 1}}]}`
-  config.parse(text.replace("NAME", vendor).replace("CODE", language))
-}
+import ./fixtures { day, vendor_with }
 
-// Runs a round on a day in January, and returns the documents that it makes, apart from estimates.
+// Runs a round, and returns the documents that it makes, apart from estimates.
 fn Studio.send(
   edit self,
-  day: Int,
+  day_number: Int,
   rows: Str,
   policy: Policy = Policy {},
   vendor: Str = "v",
   language: Str = "de",
 ) -> List<Text> {
-  today = Date.of(2027, 1, day) else panic("that's a date")
-  _ = @run_round(
-    lines.parse("id,text,context\n{rows}"),
-    settings_for(vendor, language),
-    policy,
-    today,
-  )
+  current = lines.parse("id,text,context\n{rows}")
+  settings = Config { vendors: [Vendor { ..vendor_with([(language, 1)]), name: vendor }] }
+  _ = @run_round(current, settings, policy, day(day_number))
   made = replace(edit @unwritten, [])
   made.map(file => "{file.vendor}/{file.name}").filter(name => name.ends_with(".csv"))
 }
