@@ -13,7 +13,7 @@ import ./model { Model, Step }
 
 with scenarios
 
-const first_draft = """
+const two_lines = """
   id,text,context
   gate,Ingen får gå in i staden efter mörkrets inbrott.,Vakt
   hello,"Välkommen hem, \{name}!",Mor
@@ -32,7 +32,7 @@ const first_sheet = "outbox/nordord/order-0001-de.csv"
 
 fn in_studio(scene: fn()) {
   files: List<(Str, [u8])> = [
-    ("lines.csv", first_draft),
+    ("lines.csv", two_lines),
     ("settings.json", settings),
     ("back.csv", german),
   ]
@@ -55,13 +55,13 @@ fn refusal(message: Str) -> CommandResult {
   CommandResult { exit_code: 2, stderr: "batches: {message}\n" }
 }
 
-fn rewrite(before: Str, after: Str) { write_file("lines.csv", first_draft.replace(before, after)) }
+fn rewrite(before: Str, after: Str) { write_file("lines.csv", two_lines.replace(before, after)) }
 
 fn contents_of(path: Str) -> Text { read_file(path) else panic("the file should exist") }
 
 test "a mistake in lines.csv is reported with its place" {
   in_studio(() => {
-    write_file("lines.csv", "{first_draft}\ngate,Stopp!,Vakt")
+    write_file("lines.csv", "{two_lines}\ngate,Stopp!,Vakt")
     expect run_command("status")
       == CommandResult { exit_code: 2, stderr: "batches: lines.csv: row 4 repeats the id gate\n" }
   })
@@ -71,7 +71,7 @@ test "a lines.csv that was cut short inside a row cancels nothing" {
   in_studio(() => {
     _ = output_of("order")
     before = contents_of("ledger.json")
-    write_file("lines.csv", first_draft.cut_text(each("inbrott", "hem,")).0)
+    write_file("lines.csv", two_lines.cut_text(each("inbrott", "hem,")).0)
     expect run_command("order").exit_code == 2
     expect contents_of("ledger.json") == before
   })
@@ -92,9 +92,9 @@ test "an order is written once, even if its files are then moved away" {
 
 test "a line isn't ordered again when an editor stores its letters or line breaks another way" {
   in_studio(() => {
-    write_file("lines.csv", "{first_draft}\nverse,\"Gå hem\nnu\",Jägare")
+    write_file("lines.csv", "{two_lines}\nverse,\"Gå hem\nnu\",Jägare")
     _ = output_of("order")
-    write_file("lines.csv", "{first_draft}\r\nverse,\"Ga\u{30a} hem\r\nnu\",Ja\u{308}gare")
+    write_file("lines.csv", "{two_lines}\r\nverse,\"Ga\u{30a} hem\r\nnu\",Ja\u{308}gare")
     expect output_of("order --top-up") == ["No new orders or notices"]
 
     // The same goes for a vendor's editor.
@@ -127,7 +127,7 @@ test "each vendor waits for its own minimum, and is told to cancel just its own 
       "Order 2 to kotoba: 11 words, 500.00 JPY, of which 280.00 is a top-up",
       "Order 3 to sana: 11 words, 5.00 EUR, of which 2.80 is a top-up",
     ]
-    write_file("lines.csv", first_draft.lines()[..2].join("\n"))
+    write_file("lines.csv", two_lines.lines()[..2].join("\n"))
     expect report_of("order") == [
       "Notice 1 to nordord: cancel 1 item",
       "Notice 2 to kotoba: cancel 1 item",
@@ -293,7 +293,7 @@ test "a ledger that lacks only a notice is an old copy too, and receives nothing
   in_studio(() => {
     _ = output_of("order")
     backup = contents_of("ledger.json")
-    write_file("lines.csv", first_draft.lines()[..2].join("\n"))
+    write_file("lines.csv", two_lines.lines()[..2].join("\n"))
     _ = collect_post(Policy {})
     write_file("ledger.json", backup)
     expect run_command("receive back.csv") == old_copy_refusal("notice 1")
@@ -448,7 +448,7 @@ test "each refusal is explained, and sets the exit code even if a later file is 
     3,,%s har %d liv,%s hat %d Leben
     """
   in_studio(() => {
-    write_file("lines.csv", "{first_draft}\nlives,%s har %d liv,")
+    write_file("lines.csv", "{two_lines}\nlives,%s har %d liv,")
     _ = output_of("order")
     write_file("bad.csv", sheet)
     outcome = run_command("receive bad.csv back.csv")
@@ -700,7 +700,7 @@ test "a line is finished and exported only while it has the wording that was tra
       == ["language  finished  away  held  waiting", "de               1     0     0        1"]
     expect output_of("export de") == ["id,text", `hello,"Willkommen daheim, {name}!"`]
 
-    write_file("lines.csv", first_draft)
+    write_file("lines.csv", two_lines)
     expect output_of("status de").is_empty()
     expect output_of("export de")[1] == "gate,Nachts darf niemand in die Stadt."
   })
@@ -708,7 +708,7 @@ test "a line is finished and exported only while it has the wording that was tra
 
 test "a line with no words is exported as it is, but only for a known language" {
   in_studio(() => {
-    write_file("lines.csv", "{first_draft}\npause,...,")
+    write_file("lines.csv", "{two_lines}\npause,...,")
     expect output_of("export de") == ["id,text", "pause,..."]
     expect run_command("export fi") == refusal("no vendor in settings.json has a rate for fi")
   })
@@ -1359,7 +1359,7 @@ fn expect_progress_as_in(plain: Model) {
     }
 
     expect output_of("export {language.name}")[1..] == exported
-    expect output_of("export {language.name} --draft")[1..] == plain.test_build(language)
+    expect output_of("export {language.name} --draft")[1..] == plain.draft(language)
     expect squeezed(stdout_of("status {language.name}")) == listed
     unfinished =
       ["away", "held", "waiting"].map(word => "{listed.count(row => row.contains(word))}")
@@ -1379,7 +1379,7 @@ test "a whole history of commands does just what the model says" (steps: Steps) 
       plain.begin(step)
       scenarios.move_clock(scenarios.day * step.days_later)
       write_file("settings.json", plain.lineup.settings())
-      rows = plain.game.map((id, draft) => "{id.name},{draft.text},{draft.context}\n")
+      rows = plain.game.map((id, wording) => "{id.name},{wording.text},{wording.context}\n")
       write_file("lines.csv", "id,text,context\n" + rows.join(""))
       keep_unchecked(plain.keep_unchecked(step.unchecked))
       if step.policy is some(policy) {

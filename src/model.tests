@@ -10,24 +10,24 @@ import ./faults { Fault }
 import ./fixtures { squeezed }
 import ./invoices
 import ./ledger { Ledger }
-import ./lines { Line, Wording }
+import ./lines { Line }
 import ./reports
 import ./returns
 import ./status { Status }
 import ./studio { Policy, Studio }
 
-// Drafts with the same `gist` have the same words.
-pub table Draft | text: Str                        | context: Str | words: Int | gist: Str | placeholders: Str {
-  open          | "Öppna den stora porten"         | "Vakt"       | 4          | "open"    | ""
-  open_royally  | "Öppna den stora porten"         | "Kung"       | 4          | "open"    | ""
-  open_by_name  | `Öppna den stora porten {namn}!` | "Vakt"       | 4          | "open"    | `{namn}`
-  shut          | "Stäng den stora porten"         | "Vakt"       | 4          | "shut"    | ""
-  yes           | "Ja %s"                          | ""           | 1          | "yes"     | "%s"
-  press         | "Tryck <sprite=%d> %s"           | ""           | 1          | "press"   | "<sprite=%d> %s"
-  pause         | "..."                            | ""           | 0          | ""        | ""
+// Wordings with the same `gist` have the same words.
+pub table Wording | text: Str                        | context: Str | words: Int | gist: Str | placeholders: Str {
+  open            | "Öppna den stora porten"         | "Vakt"       | 4          | "open"    | ""
+  open_royally    | "Öppna den stora porten"         | "Kung"       | 4          | "open"    | ""
+  open_by_name    | `Öppna den stora porten {namn}!` | "Vakt"       | 4          | "open"    | `{namn}`
+  shut            | "Stäng den stora porten"         | "Vakt"       | 4          | "shut"    | ""
+  yes             | "Ja %s"                          | ""           | 1          | "yes"     | "%s"
+  press           | "Tryck <sprite=%d> %s"           | ""           | 1          | "press"   | "<sprite=%d> %s"
+  pause           | "..."                            | ""           | 0          | ""        | ""
 }
 
-fn likeness(a: Draft, b: Draft) -> Int {
+fn likeness(a: Wording, b: Wording) -> Int {
   if a.text == b.text { return 100 }
   if a.gist == b.gist { return 99 }
   if a.words == 4 and b.words == 4 { 75 } else { 0 }
@@ -113,7 +113,7 @@ pub data Step {
 pub data Bill { order: u8, reference: Id, size: BillSize }
 pub type BillSize = zero | same | a_cent_less | a_cent_more | all_due | a_cent_over
 
-pub type Edits = List<(Id, Draft?)> where it.size <= 3
+pub type Edits = List<(Id, Wording?)> where it.size <= 3
 pub type Days = Int where 0 <= it <= 3
 
 // What a translator does with a line's placeholders, or with the whole cell.
@@ -124,7 +124,7 @@ pub data Sent {
   order: Int,
   language: Language,
   id: Id,
-  draft: Draft,
+  wording: Wording,
   band: Text,
   reuse: Text,
   is_canceled: Bool = false,
@@ -139,8 +139,8 @@ fn Sent.sound_translation(self) -> Text? {
 pub data Model {
   day: Int = 0,
   lineup: Lineup = :usual,
-  game: Map<Id, Draft> = Map(),
-  last_seen: Map<Id, Draft> = Map(),
+  game: Map<Id, Wording> = Map(),
+  last_seen: Map<Id, Wording> = Map(),
   changes: List<(Id, Int)> = [],
   orders: Int = 0,
   sent: List<Sent> = [],
@@ -154,7 +154,7 @@ pub fn Model.begin(edit self, step: Step) {
   @day += step.days_later
   @lineup = step.lineup else @lineup
   for (id, change) in step.edits {
-    if change is some(draft) { @game[id] = draft } else { _ = @game.swap_remove(id) }
+    if change is some(wording) { @game[id] = wording } else { _ = @game.swap_remove(id) }
   }
 }
 
@@ -164,19 +164,19 @@ fn Model.is_restless(self, id: Id) -> Bool {
   recent >= @lineup.changes
 }
 
-fn Model.find(self, language: Language, draft: Draft) -> Int? {
-  @sent.find_where(item => item.language == language and item.draft == draft)
+fn Model.find(self, language: Language, wording: Wording) -> Int? {
+  @sent.find_where(item => item.language == language and item.wording == wording)
 }
 
-// Notes what has changed, and returns the drafts that have words and aren't held back, each with
+// Notes what has changed, and returns the wordings that have words and aren't held back, each with
 // the id that it would be sent under.
-fn Model.settled_drafts(edit self, policy: Policy) -> Map<Draft, Id> {
-  var settled = Map<Draft, Id>()
-  for id, draft in @game {
-    if (@last_seen.get(id) else draft) != draft { @changes.push((id, @day)) }
-    @last_seen[id] = draft
+fn Model.settled_wordings(edit self, policy: Policy) -> Map<Wording, Id> {
+  var settled = Map<Wording, Id>()
+  for id, wording in @game {
+    if (@last_seen.get(id) else wording) != wording { @changes.push((id, @day)) }
+    @last_seen[id] = wording
     is_held = policy.holds_back and @is_restless(id)
-    if draft.words > 0 and not is_held and not settled.has(draft) { settled[draft] = id }
+    if wording.words > 0 and not is_held and not settled.has(wording) { settled[wording] = id }
   }
 
   settled
@@ -184,12 +184,12 @@ fn Model.settled_drafts(edit self, policy: Policy) -> Map<Draft, Id> {
 
 // Returns what the vendors should be told.
 pub fn Model.order(edit self, policy: Policy) -> List<Text> {
-  settled = @settled_drafts(policy)
+  settled = @settled_wordings(policy)
   var told = List<Text>()
   for at, edit item in @sent {
     if item.translation is not none { continue }
-    is_wanted = settled.has(item.draft) and @lineup.languages().has(item.language)
-    if not item.is_canceled and not @game.values().has(item.draft) {
+    is_wanted = settled.has(item.wording) and @lineup.languages().has(item.language)
+    if not item.is_canceled and not @game.values().has(item.wording) {
       item.is_canceled = true
       told.push(item.row("cancel", at))
     } else if item.is_canceled and is_wanted {
@@ -217,22 +217,22 @@ pub fn Model.order(edit self, policy: Policy) -> List<Text> {
 
 fn Sent.row(self, action: Str, at: Int) -> Text {
   "{@vendor.name}: {action} {@order} item {at + 1} {@language.name} "
-    + "{@draft.text}/{@draft.context} {@draft.words} {@band}"
+    + "{@wording.text}/{@wording.context} {@wording.words} {@band}"
 }
 
 fn Model.unordered(
   self,
   vendor: Vendor,
   language: Language,
-  settled: Map<Draft, Id>,
+  settled: Map<Wording, Id>,
 ) -> List<Sent> {
   var sheet = List<Sent>()
-  for draft, id in settled {
-    if @find(language, draft) is not none { continue }
+  for wording, id in settled {
+    if @find(language, wording) is not none { continue }
 
     var best = 0, reuse = ""
     for item in @sent {
-      alike = likeness(draft, item.draft)
+      alike = likeness(wording, item.wording)
       if item.language == language
           and item.sound_translation() is some(text)
           and alike >= max(best, 75) {
@@ -243,14 +243,14 @@ fn Model.unordered(
 
     band = match best {
       100 => "exact"
-      _ if sheet.any(item => item.draft.text == draft.text) => "repeat"
+      _ if sheet.any(item => item.wording.text == wording.text) => "repeat"
       99 => "close"
       75 => "similar"
       else => "new"
     }
 
     if band == "repeat" { reuse = "" }
-    sheet.push(Sent { vendor, order: @orders + 1, language, id, draft, band, reuse })
+    sheet.push(Sent { vendor, order: @orders + 1, language, id, wording, band, reuse })
   }
 
   sheet
@@ -260,7 +260,7 @@ fn Model.unordered(
 fn priced(vendor: Vendor, batch: [Sent]) -> (List<Text>, Int) {
   var rows = List<Text>(), cost = 0
   for (language, band), items in batch.group_by(item => (item.language, copy item.band)) {
-    words = items.sum(item => item.draft.words)
+    words = items.sum(item => item.wording.words)
     discount = vendor.discount(band)
     cents = (words * language.rate * (100 - discount) + 5000) / 10_000
     rows.push("{language.name} {band} {words} {rate_text(language)} {discount}% {money(cents)}")
@@ -268,14 +268,14 @@ fn priced(vendor: Vendor, batch: [Sent]) -> (List<Text>, Int) {
   }
 
   if cost < vendor.minimum { rows.push("top-up {money(vendor.minimum - cost)}") }
-  rows.push("total {batch.sum(item => item.draft.words)} {money(max(cost, vendor.minimum))}")
+  rows.push("total {batch.sum(item => item.wording.words)} {money(max(cost, vendor.minimum))}")
   (rows, cost)
 }
 
 // Returns a translation, and what's wrong with it. It has the day in it, so that corrections show.
 fn Sent.translated(self, care: Care, day: Int) -> (Text, Fault?) {
-  text = "{@draft.name} in {@language.name} on day {day}"
-  placeholders = @draft.placeholders
+  text = "{@wording.name} in {@language.name} on day {day}"
+  placeholders = @wording.placeholders
   (first, others) = placeholders.cut(' ')
   match care {
     :leaves_blank => ("\u{200b}", :blank)
@@ -320,16 +320,16 @@ pub fn Model.translate(edit self, choices: [(u8, Care)]) -> (Text, Bool) {
       is_faulty = true
     }
 
-    sheet += "{at + 1},{item.draft.text},{item.draft.context},{translation}\n"
+    sheet += "{at + 1},{item.wording.text},{item.wording.context},{translation}\n"
   }
 
   (sheet, is_faulty)
 }
 
 pub fn Model.status(self, id: Id, language: Language) -> Status {
-  draft = @game[id]
-  if draft.words == 0 { return :finished(draft.text) }
-  if @find(language, draft) is some(at) {
+  wording = @game[id]
+  if wording.words == 0 { return :finished(wording.text) }
+  if @find(language, wording) is some(at) {
     item = @sent[at]
     if item.sound_translation() is some(text) { return :finished(text) }
     if item.fault is not none or not item.is_canceled {
@@ -341,11 +341,11 @@ pub fn Model.status(self, id: Id, language: Language) -> Status {
 }
 
 // Returns the rows that `export --draft` should have below its header.
-pub fn Model.test_build(self, language: Language) -> List<Text> {
-  @game.map((id, draft) => {
-    var text: Text = draft.text
+pub fn Model.draft(self, language: Language) -> List<Text> {
+  @game.map((id, wording) => {
+    var text: Text = wording.text
     for item in @sent {
-      fits = item.draft.placeholders == draft.placeholders
+      fits = item.wording.placeholders == wording.placeholders
       if item.id == id and item.language == language and fits {
         text = item.sound_translation() else text
       }
@@ -377,7 +377,7 @@ fn Model.statement(self, order: Int) -> Statement {
   for (language, band), items in batch.group_by(item => (item.language, copy item.band)) {
     stages = ["delivered", "away", "canceled"]
     words = stages.map(stage => items.sum(item => if item.stage() == stage {
-      item.draft.words
+      item.wording.words
     } else {
       0
     }))
@@ -398,7 +398,7 @@ fn Model.statement(self, order: Int) -> Statement {
   top_up = if is_all_canceled { 0 } else { max(vendor.minimum - shares.sum(), 0) }
   cost = shares.sum() + top_up
   if top_up > 0 { rows.push("top-up {money(top_up)}") }
-  rows.push("total {batch.sum(item => item.draft.words)} {money(cost)}")
+  rows.push("total {batch.sum(item => item.wording.words)} {money(cost)}")
 
   billed = @invoices.filter(invoice => invoice.order == order)
   rows.append(billed.map(invoice => "Invoice {invoice.reference.name}: {money(invoice.cents)} SEK"))
@@ -492,7 +492,10 @@ fn cell(sheet: csv.Reader, name: Str) -> Text {
 }
 
 fn Model.current(self) -> List<Line> {
-  @game.map((id, draft) => Line { id: id.name, wording: Wording(draft.text, draft.context) })
+  @game.map((id, wording) => Line {
+    id: id.name,
+    wording: lines.Wording(wording.text, wording.context),
+  })
 }
 
 fn reloaded_with(ordered: Ledger, translations: [(Int, Text)]) -> Ledger {
@@ -506,23 +509,23 @@ test "the vendors are told, and the game gets, just what the model says" (steps:
   var model = Model {}, state = Studio {}
   for step in steps {
     model.begin(step)
-    terms = config.parse(model.lineup.settings())
+    settings = config.parse(model.lineup.settings())
     today = fixtures.day(model.day)
     current = model.current()
     state.ledger = reloaded_with(state.ledger, model.keep_unchecked(step.unchecked))
     if step.policy is some(policy) {
-      round = state.run_round(current, terms, policy, today)
+      round = state.run_round(current, settings, policy, today)
       expect read_post(replace(edit state.unwritten, [])).sorted() == model.order(policy).sorted()
       expect round.held_lines == model.held_lines(policy)
     }
 
     _ = returns.receive(edit state.ledger, model.translate(step.returned).0, Set())
     for language in Language.all {
-      expect status.of_all(state, current, language.name, terms.hold, today)
+      expect status.of_all(state, current, language.name, settings.hold, today)
           .map(line => copy line.status)
         == model.game.keys().map(id => model.status(id, language))
-      rows = drafts.of(state, current, language.name, terms.hold, today)
-      expect squeezed(reports.of_draft(rows))[1..] == model.test_build(language)
+      rows = drafts.of(state, current, language.name, settings.hold, today)
+      expect squeezed(reports.of_draft(rows))[1..] == model.draft(language)
     }
 
     if step.bill is some(bill) and model.orders > 0 {
@@ -549,13 +552,13 @@ test "an order with a top-up sends every line that was shown as waiting" (steps:
   var model = Model {}, state = Studio {}
   for step in steps {
     model.begin(step)
-    terms = config.parse(model.lineup.settings())
+    settings = config.parse(model.lineup.settings())
     today = fixtures.day(model.day)
     current = model.current()
-    waiting = current.filter(line => status.of(state, line, "ja", terms.hold, today) is :waiting)
-    _ = state.run_round(current, terms, Policy { may_top_up: true }, today)
+    waiting = current.filter(line => status.of(state, line, "ja", settings.hold, today) is :waiting)
+    _ = state.run_round(current, settings, Policy { may_top_up: true }, today)
     for line in waiting {
-      expect status.of(state, line, "ja", terms.hold, today) is :away(_, _, none)
+      expect status.of(state, line, "ja", settings.hold, today) is :away(_, _, none)
     }
   }
 }
