@@ -367,8 +367,19 @@ fn Sent.stage(self) -> Str {
   if @is_canceled and @fault is none { "canceled" } else { "away" }
 }
 
-// `figures` are the table's columns in cents, from the estimate to what's due.
-data Statement { vendor: Vendor, rows: List<Text>, figures: List<Int> }
+// The amounts in the table of all orders, in cents.
+data Figures {
+  estimate: Int,
+  delivered: Int,
+  away: Int,
+  fees: Int,
+  top_up: Int,
+  cost: Int,
+  invoiced: Int,
+  due: Int,
+}
+
+data Statement { vendor: Vendor, rows: List<Text>, figures: Figures }
 
 fn Model.statement(self, order: Int) -> Statement {
   batch = @sent.filter(item => item.order == order)
@@ -394,22 +405,21 @@ fn Model.statement(self, order: Int) -> Statement {
     }
   }
 
+  [delivered, away, fees] = shares
+  charged = delivered + away + fees
   is_all_canceled = batch.all(item => item.stage() == "canceled")
-  top_up = if is_all_canceled { 0 } else { max(vendor.minimum - shares.sum(), 0) }
-  cost = shares.sum() + top_up
+  top_up = if is_all_canceled { 0 } else { max(vendor.minimum - charged, 0) }
+  cost = charged + top_up
   if top_up > 0 { rows.push("top-up {money(top_up)}") }
   rows.push("total {batch.sum(item => item.wording.words)} {money(cost)}")
 
   billed = @invoices.filter(invoice => invoice.order == order)
   rows.append(billed.map(invoice => "Invoice {invoice.reference.name}: {money(invoice.cents)} SEK"))
   invoiced = billed.sum(invoice => invoice.cents)
-  due = (if batch.any(item => item.stage() == "away") { shares[0] } else { cost }) - invoiced
+  due = (if batch.any(item => item.stage() == "away") { delivered } else { cost }) - invoiced
   estimate = max(priced(vendor, batch).1, vendor.minimum)
-  Statement {
-    vendor,
-    rows,
-    figures: [estimate, shares[0], shares[1], shares[2], top_up, cost, invoiced, due],
-  }
+  figures = Figures { estimate, delivered, away, fees, top_up, cost, invoiced, due }
+  Statement { vendor, rows, figures }
 }
 
 // Returns the rows that `account` should have below its header.
@@ -417,15 +427,28 @@ pub fn Model.overview(self) -> List<Text> {
   statements = List.filled_by(@orders, at => @statement(at + 1))
   var rows = List<Text>()
   for at, one in statements {
-    rows.push("{at + 1} {one.vendor.name} SEK {one.figures.map(money).join(" ")}")
+    rows.push("{at + 1} {one.vendor.name} SEK {summed_columns([one])}")
   }
 
   for vendor, theirs in statements.group_by(one => one.vendor) {
-    sums = List.filled_by(8, column => money(theirs.sum(one => one.figures[column])))
-    rows.push("total {vendor.name} SEK {sums.join(" ")}")
+    rows.push("total {vendor.name} SEK {summed_columns(theirs)}")
   }
 
   rows
+}
+
+fn summed_columns(statements: [Statement]) -> Text {
+  sums = [
+    statements.sum(one => one.figures.estimate),
+    statements.sum(one => one.figures.delivered),
+    statements.sum(one => one.figures.away),
+    statements.sum(one => one.figures.fees),
+    statements.sum(one => one.figures.top_up),
+    statements.sum(one => one.figures.cost),
+    statements.sum(one => one.figures.invoiced),
+    statements.sum(one => one.figures.due),
+  ]
+  sums.map(money).join(" ")
 }
 
 // Returns an invoice's order and amount, and what `invoice` should print for it.
@@ -433,7 +456,7 @@ pub fn Model.invoice(edit self, bill: Bill) -> (Int, Text, Text) {
   order = Int(bill.order) % @orders + 1
   known = @invoices.find_where(one => one.order == order and one.reference == bill.reference)
   earlier = known.map(at => @invoices[at].cents) else 0
-  room = @statement(order).figures[7] + earlier
+  room = @statement(order).figures.due + earlier
   cents = max(0, match bill.size {
     :zero => 0
     :same => earlier
@@ -454,7 +477,7 @@ pub fn Model.invoice(edit self, bill: Bill) -> (Int, Text, Text) {
   }
 
   @invoices.retain(one => one.cents > 0)
-  (order, money(cents), "Recorded {subject}: due is {money(@statement(order).figures[7])} SEK\n")
+  (order, money(cents), "Recorded {subject}: due is {money(@statement(order).figures.due)} SEK\n")
 }
 
 // Returns what the files tell the vendors that they're addressed to.
