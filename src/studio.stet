@@ -59,7 +59,11 @@ pub fn Studio.run_round(
       every language, _ in vendor.rates {
         every line in current {
           if is_ready(line, @history, settings.hold, policy, today) {
-            is_seen_to(Job { language, wording: line.wording }, @ledger.items, result.too_small)
+            is_sent_or_waiting(
+              Job { language, wording: line.wording },
+              @ledger.items,
+              result.too_small,
+            )
           }
         }
       }
@@ -80,11 +84,11 @@ pub fn Studio.run_round(
   }
 
   claim if succeeds {
-    keep_to_terms(result.orders, result.too_small, settings.vendors, policy.may_top_up)
+    follow_prices_and_minimums(result.orders, result.too_small, settings.vendors, policy.may_top_up)
   }
 
   // Each order's terms are kept, and no earlier order's are changed, whatever the settings are now.
-  claim if succeeds { keeps_terms(result.orders, old @terms, @terms) }
+  claim if succeeds { records_terms_of(result.orders, old @terms, @terms) }
 
   claim @invoices == old @invoices
 
@@ -120,7 +124,7 @@ pub fn Studio.run_round(
   // Whatever is in the ledger for a ready line isn't canceled, or it would have been reinstated.
   prove every item in @ledger.items { not is_wanted_again(item, ready, settings) }
   prove every vendor in settings.vendors {
-    sees_to_all(vendor, ready, @ledger.items, round.too_small)
+    is_every_job_sent_or_waiting(vendor, ready, @ledger.items, round.too_small)
   }
 
   // This comes last, since a held line's wording may just have been sent for another line.
@@ -134,7 +138,7 @@ spec fn is_ready(line: Line, history: History, hold: Hold, policy: Policy, today
 }
 
 // The job is away or translated, or it's in a batch that waits.
-spec fn is_seen_to(job: Job, items: [Item], waiting: [Batch]) -> Bool {
+spec fn is_sent_or_waiting(job: Job, items: [Item], waiting: [Batch]) -> Bool {
   (any item in items { item.job == job and item.progress is not :canceled })
     or any batch in waiting {
       any quote in batch.quotes { quote.job == job }
@@ -148,7 +152,7 @@ spec fn are_sent_as(orders: [Order], first: Int, items: [Item]) -> Bool {
       == items[first..].map(item => item.job)
 }
 
-spec fn keeps_terms(orders: [Order], before: [Terms], after: [Terms]) -> Bool {
+spec fn records_terms_of(orders: [Order], before: [Terms], after: [Terms]) -> Bool {
   before.is_prefix_of(after)
     and after.size == before.size + orders.size
     and every at in 0..orders.size {
@@ -171,7 +175,7 @@ spec fn are_owed(orders: [Order], unwritten: [Document]) -> Bool {
 
 // No order goes out below its vendor's minimum or with a top-up that wasn't asked for, and no batch
 // waits that could have gone.
-spec fn keep_to_terms(
+spec fn follow_prices_and_minimums(
   orders: [Order],
   waiting: [Batch],
   vendors: [Vendor],
@@ -349,17 +353,22 @@ fn Studio.place_orders(
 
   claim if succeeds { are_sent_as(result.0, old @ledger.items.size, @ledger.items) }
   claim if succeeds { are_owed(result.0, @unwritten) }
-  claim if succeeds { keeps_terms(result.0, old @terms, @terms) }
-  claim if succeeds { keep_to_terms(result.0, result.1, vendors, may_top_up) }
+  claim if succeeds { records_terms_of(result.0, old @terms, @terms) }
   claim if succeeds {
-    every vendor in vendors { is_served(vendor, ready, @ledger.items, result.1) }
+    follow_prices_and_minimums(result.0, result.1, vendors, may_top_up)
+  }
+
+  claim if succeeds {
+    every vendor in vendors {
+      is_all_in_ledger_or_one_batch(vendor, ready, @ledger.items, result.1)
+    }
   }
 
   var orders = List<Order>(), too_small = List<Batch>()
   for done, vendor in vendors {
     invariant are_sent_as(orders, old @ledger.items.size, @ledger.items)
     invariant every earlier in vendors[..done] {
-      is_served(earlier, ready, @ledger.items, too_small)
+      is_all_in_ledger_or_one_batch(earlier, ready, @ledger.items, too_small)
     }
 
     match batching.order_from(edit @ledger, ready, vendor, may_top_up) {
@@ -377,16 +386,26 @@ fn Studio.place_orders(
 }
 
 // All of the vendor's work is in the ledger, apart from what's in one waiting batch.
-spec fn is_served(vendor: Vendor, ready: [Line], items: [Item], waiting: [Batch]) -> Bool {
+spec fn is_all_in_ledger_or_one_batch(
+  vendor: Vendor,
+  ready: [Line],
+  items: [Item],
+  waiting: [Batch],
+) -> Bool {
   batching.leaves_nothing_out([], items, ready, vendor) or any batch in waiting {
     batching.leaves_nothing_out(batch.quotes, items, ready, vendor)
   }
 }
 
-spec fn sees_to_all(vendor: Vendor, ready: [Line], items: [Item], waiting: [Batch]) -> Bool {
+spec fn is_every_job_sent_or_waiting(
+  vendor: Vendor,
+  ready: [Line],
+  items: [Item],
+  waiting: [Batch],
+) -> Bool {
   every language, _ in vendor.rates {
     every line in ready {
-      is_seen_to(Job { language, wording: line.wording }, items, waiting)
+      is_sent_or_waiting(Job { language, wording: line.wording }, items, waiting)
     }
   }
 }
