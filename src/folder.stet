@@ -25,7 +25,8 @@ pub fn read_config() -> Config {
 
 pub fn read_returned(path: Path) -> Text { io.read_text(path) }
 
-data Saved {
+// The layout of ledger.json.
+pub data Saved {
   items: List<Item>,
   history: History,
   notices_sent: Int,
@@ -35,7 +36,7 @@ data Saved {
   has_unconfirmed_invoice: Bool = false,
 }
 
-Saved is json.Json { is_saved = true }
+pub Saved is json.Json { is_saved = true }
 
 fn encode(state: Studio) -> Text {
   Studio { ledger, history, notices_sent, unwritten, terms, invoices, has_unconfirmed_invoice } =

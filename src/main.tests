@@ -3,12 +3,8 @@ import csv
 import file_details
 import json
 import server/scenarios { CommandResult, read_file, remove_file, run_command, write_file }
-import ./batching { Terms }
 import ./documents { Document }
 import ./fixtures { squeezed }
-import ./history { History }
-import ./invoices { Entry }
-import ./ledger { Item }
 import ./model { Model, Step }
 
 with scenarios
@@ -358,20 +354,9 @@ test "a ledger that was edited to break a rule stops every command, and is left 
   })
 }
 
-data LedgerFile {
-  items: List<Item>,
-  history: History,
-  notices_sent: Int,
-  unwritten: List<Document>,
-  terms: List<Terms>,
-  invoices: List<Entry>,
-}
-
-LedgerFile is json.Json
-
 // Puts translations in ledger.json by position, as a release that checked less would have.
 fn keep_unchecked(translations: [(Int, Text)]) {
-  var file = json.decode<LedgerFile>(contents_of("ledger.json"))
+  var file = json.decode<folder.Saved>(contents_of("ledger.json"))
   for (at, translation) in translations { file.items[at].progress = :returned(translation) }
   write_file("ledger.json", json.encode(file))
 }
@@ -382,7 +367,7 @@ test "an order's terms are saved with it, and outlast a change of settings" {
     _ = output_of("order")
     write_file("settings.json", three_vendors)
     _ = output_of("order --top-up")
-    kept = json.decode<LedgerFile>(contents_of("ledger.json")).terms
+    kept = json.decode<folder.Saved>(contents_of("ledger.json")).terms
     expect kept.map(it => "{it.order} {it.vendor} {it.currency} {it.minimum} {it.cancel_fee}")
       == ["1 nordord SEK 10.00 25", "2 kotoba JPY 500.00 0", "3 sana EUR 5.00 0"]
     expect kept[0].charges.map(row => "{row.language} {row.rate} {row.amount}")
@@ -477,20 +462,16 @@ const tricky_lines: List<(Text, Text, Text)> = [
 ]
 
 test "a translation that would be broken in the game is refused, and a mended one is accepted" {
-  var game = "id,text,context\n", first = "item,text,translation,context\n", second = copy first
+  var attempts = List<(Int, Text, Text)>(), corrections = List<(Int, Text, Text)>()
   for at, (text, attempt, mended) in tricky_lines {
-    game += "{at + 1},{text},\n"
-    first += "{at + 1},{text},{attempt},\n"
-    second += "{at + 1},{text},{mended},\n"
+    attempts.push((at + 1, text, attempt))
+    corrections.push((at + 1, text, mended))
   }
 
   in_studio(() => {
-    write_file("lines.csv", game)
-    expect report_of("order") == ["Order 1 to nordord: 11 words, 16.50 SEK"]
-    write_file("back.csv", first)
-    outcome = run_command("receive back.csv")
-    expect outcome.exit_code == 1
-    expect outcome.stdout.lines() == [
+    expect order_texts(tricky_lines.map(line => copy line.0))
+      == ["Order 1 to nordord: 11 words, 16.50 SEK"]
+    expect receive_rows(attempts) == [
       "back.csv: 6 refused, 1 accepted",
       "  row 2, item 1: the translation is missing %i",
       `  row 3, item 2: the translation is missing {{name}}`,
@@ -500,9 +481,7 @@ test "a translation that would be broken in the game is refused, and a mended on
       "  row 7, item 6: the translation is missing <#ff0000>",
     ]
     expect output_of("export de") == ["id,text", "7,50%ige Chance"]
-
-    write_file("back.csv", second)
-    expect output_of("receive back.csv") == ["back.csv: 6 accepted, 1 unchanged"]
+    expect receive_rows(corrections) == ["back.csv: 6 accepted, 1 unchanged"]
   })
 }
 
