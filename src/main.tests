@@ -9,24 +9,115 @@ import ./model { Model, Step }
 
 with scenarios
 
-const two_lines = """
+// --- The sample game ---
+
+pub const two_lines = """
   id,text,context
   gate,Ingen får gå in i staden efter mörkrets inbrott.,Vakt
   hello,"Välkommen hem, \{name}!",Mor
   """
 
-const settings = `{"vendors": [{"name": "nordord", "currency": "SEK", "minimum": 10,`
+pub const settings = `{"vendors": [{"name": "nordord", "currency": "SEK", "minimum": 10,`
   + `"rates": {"de": 1.5}, "discounts": {"close": 50}}]}`
 
-const german = """
+// Each vendor has its own currency. Only the second one's batch reaches its minimum.
+pub const three_vendors = `{"vendors": [`
+  + `{"name": "kotoba", "currency": "JPY", "minimum": 500, "rates": {"ja": 20}},`
+  + `{"name": "nordord", "currency": "SEK", "minimum": 10, "rates": {"de": 1.5}},`
+  + `{"name": "sana", "currency": "EUR", "minimum": 5, "rates": {"fi": 0.2}}]}`
+
+pub const german = """
   item,context,text,translation
   1,Vakt,Ingen får gå in i staden efter mörkrets inbrott.,Nachts darf niemand in die Stadt.
   2,Mor,"Välkommen hem, \{name}!","Willkommen daheim, \{name}!"
   """
 
-const first_sheet = "outbox/nordord/order-0001-de.csv"
+pub const first_sheet = "outbox/nordord/order-0001-de.csv"
 
-fn in_studio(scene: fn()) {
+// --- Its files ---
+
+pub fn contents_of(path: Str) -> Text { read_file(path) else panic("the file should exist") }
+
+pub fn rewrite(before: Str, after: Str) {
+  write_file("lines.csv", two_lines.replace(before, after))
+}
+
+// Puts translations in ledger.json by position, as a release that checked less would have.
+pub fn keep_unchecked(translations: [(Int, Text)]) {
+  var file = json.decode<folder.Saved>(contents_of("ledger.json"))
+  for (at, translation) in translations { file.items[at].progress = :returned(translation) }
+  write_file("ledger.json", json.encode(file))
+}
+
+// --- Running commands ---
+
+// Runs a command that has to succeed, and returns what it prints.
+pub fn stdout_of(arguments: Str) -> Text {
+  outcome = run_command(arguments)
+  expect (outcome.exit_code, outcome.stderr) == (0, "")
+  outcome.stdout
+}
+
+pub fn output_of(arguments: Str) -> List<Text> {
+  stdout_of(arguments).lines().map(line => copy line)
+}
+
+pub fn report_of(arguments: Str) -> List<Text> {
+  output_of(arguments).filter(line => not line.starts_with("Wrote "))
+}
+
+// Orders these texts, under the ids 1, 2 and so on, and returns the report.
+pub fn order_texts(texts: [Text]) -> List<Text> {
+  var game = "id,text,context\n"
+  for at, text in texts { game += "{at + 1},\"{text}\",\n" }
+  write_file("lines.csv", game)
+  report_of("order")
+}
+
+// Receives rows of an item, its text and a translation, and returns the report.
+pub fn receive_rows(rows: [(Int, Text, Text)]) -> List<Text> {
+  var sheet = "item,text,translation,context\n"
+  for (item, text, translation) in rows { sheet += "{item},\"{text}\",\"{translation}\",\n" }
+  write_file("back.csv", sheet)
+  outcome = run_command("receive back.csv")
+  expect outcome.exit_code == if outcome.stdout.contains("refused") { 1 } else { 0 }
+  outcome.stdout.lines().map(line => copy line)
+}
+
+// Runs `order`, after a dry run that has to say the same, and takes its files out of the outbox.
+pub fn collect_post(policy: Policy) -> List<Document> {
+  var command = "order"
+  if policy.may_top_up { command += " --top-up" }
+  if not policy.holds_back { command += " --no-hold" }
+  before = contents_of("ledger.json")
+  promised = output_of("{command} --dry-run")
+  expect contents_of("ledger.json") == before
+
+  report = output_of(command)
+  expect report.filter(line => not line.starts_with("Wrote ")) == promised[..promised.size - 1]
+
+  var post = List<Document>()
+  for line in report {
+    path = line.strip_prefix("Wrote ") else continue
+    [_, vendor, name] = path.split('/').list() else panic("it should be in a vendor's folder")
+    post.push(Document { vendor, name, contents: contents_of(path) })
+    remove_file(path)
+  }
+
+  post
+}
+
+pub fn refusal(message: Str) -> CommandResult {
+  CommandResult { exit_code: 2, stderr: "batches: {message}\n" }
+}
+
+pub fn old_copy_refusal(unknown: Str) -> CommandResult {
+  refusal("{unknown} was issued here, but isn't in the ledger. Is ledger.json an old copy?")
+}
+
+// --- Where a scene can start ---
+
+pub fn in_studio(scene: fn()) {
   files: List<(Str, [u8])> = [
     ("lines.csv", two_lines),
     ("settings.json", settings),
@@ -38,22 +129,35 @@ fn in_studio(scene: fn()) {
   })
 }
 
-// Runs a command that has to succeed, and returns what it prints.
-fn stdout_of(arguments: Str) -> Text {
-  outcome = run_command(arguments)
-  expect (outcome.exit_code, outcome.stderr) == (0, "")
-  outcome.stdout
+// Leaves one order away, and a rewrite that calls for a cancellation and another order.
+pub fn with_a_rewrite_pending(scene: fn()) {
+  in_studio(() => {
+    _ = output_of("order")
+    rewrite("staden", "byn")
+    scene()
+  })
 }
 
-fn output_of(arguments: Str) -> List<Text> { stdout_of(arguments).lines().map(line => copy line) }
+// Leaves the line `gate` on its third wording, which is held back.
+pub fn with_a_held_line(scene: fn()) {
+  in_studio(() => {
+    for place in ["staden", "byn", "borgen"] {
+      rewrite("staden", place)
+      _ = output_of("order")
+    }
 
-fn refusal(message: Str) -> CommandResult {
-  CommandResult { exit_code: 2, stderr: "batches: {message}\n" }
+    scene()
+  })
 }
 
-fn rewrite(before: Str, after: Str) { write_file("lines.csv", two_lines.replace(before, after)) }
-
-fn contents_of(path: Str) -> Text { read_file(path) else panic("the file should exist") }
+// Leaves one order delivered, with 16.50 SEK due.
+pub fn with_an_order_delivered(scene: fn()) {
+  in_studio(() => {
+    _ = output_of("order")
+    _ = output_of("receive back.csv")
+    scene()
+  })
+}
 
 test "a mistake in lines.csv is reported with its place" {
   in_studio(() => {
@@ -99,16 +203,6 @@ test "a line isn't ordered again when an editor stores its letters or line break
     expect output_of("receive back.csv") == ["back.csv: 1 accepted"]
     expect run_command("export de").stdout == "id,text\nverse,\" Zurück\njetzt \"\n"
   })
-}
-
-// Each vendor has its own currency. Only the second one's batch reaches its minimum.
-const three_vendors = `{"vendors": [`
-  + `{"name": "kotoba", "currency": "JPY", "minimum": 500, "rates": {"ja": 20}},`
-  + `{"name": "nordord", "currency": "SEK", "minimum": 10, "rates": {"de": 1.5}},`
-  + `{"name": "sana", "currency": "EUR", "minimum": 5, "rates": {"fi": 0.2}}]}`
-
-fn report_of(arguments: Str) -> List<Text> {
-  output_of(arguments).filter(line => not line.starts_with("Wrote "))
 }
 
 test "each vendor waits for its own minimum, and is told to cancel just its own items" {
@@ -175,18 +269,6 @@ test "a cancellation goes at once, and a small batch only with a top-up" {
     ]
     expect output_of("order --top-up")[0]
       == "Order 3 to nordord: 2 words, 10.00 SEK, of which 7.00 is a top-up"
-  })
-}
-
-// Leaves the line `gate` on its third wording, which is held back.
-fn with_a_held_line(scene: fn()) {
-  in_studio(() => {
-    for place in ["staden", "byn", "borgen"] {
-      rewrite("staden", place)
-      _ = output_of("order")
-    }
-
-    scene()
   })
 }
 
@@ -265,10 +347,6 @@ test "a ledger that's lost, damaged or out of date doesn't lead to a second orde
       == refusal("\"{first_sheet}\" isn't in the ledger. Is ledger.json an old copy?")
     expect contents_of("ledger.json") == empty
   })
-}
-
-fn old_copy_refusal(unknown: Str) -> CommandResult {
-  refusal("{unknown} was issued here, but isn't in the ledger. Is ledger.json an old copy?")
 }
 
 test "an old copy of the ledger orders nothing, even once the sent files have been moved away" {
@@ -352,13 +430,6 @@ test "a ledger that was edited to break a rule stops every command, and is left 
     )
     expect contents_of("ledger.json") == doubled
   })
-}
-
-// Puts translations in ledger.json by position, as a release that checked less would have.
-fn keep_unchecked(translations: [(Int, Text)]) {
-  var file = json.decode<folder.Saved>(contents_of("ledger.json"))
-  for (at, translation) in translations { file.items[at].progress = :returned(translation) }
-  write_file("ledger.json", json.encode(file))
 }
 
 test "an order's terms are saved with it, and outlast a change of settings" {
@@ -483,24 +554,6 @@ test "a translation that would be broken in the game is refused, and a mended on
     expect output_of("export de") == ["id,text", "7,50%ige Chance"]
     expect receive_rows(corrections) == ["back.csv: 6 accepted, 1 unchanged"]
   })
-}
-
-// Orders these texts, under the ids 1, 2 and so on, and returns the report.
-fn order_texts(texts: [Text]) -> List<Text> {
-  var game = "id,text,context\n"
-  for at, text in texts { game += "{at + 1},\"{text}\",\n" }
-  write_file("lines.csv", game)
-  report_of("order")
-}
-
-// Receives rows of an item, its text and a translation, and returns the report.
-fn receive_rows(rows: [(Int, Text, Text)]) -> List<Text> {
-  var sheet = "item,text,translation,context\n"
-  for (item, text, translation) in rows { sheet += "{item},\"{text}\",\"{translation}\",\n" }
-  write_file("back.csv", sheet)
-  outcome = run_command("receive back.csv")
-  expect outcome.exit_code == if outcome.stdout.contains("refused") { 1 } else { 0 }
-  outcome.stdout.lines().map(line => copy line)
 }
 
 test "a tag that holds an unnumbered placeholder has to stay in order, and other tags may move" {
@@ -996,15 +1049,6 @@ test "a reference may start with a dash, and can't add a line to a report" {
   })
 }
 
-// Leaves one order delivered, with 16.50 SEK due.
-fn with_an_order_delivered(scene: fn()) {
-  in_studio(() => {
-    _ = output_of("order")
-    _ = output_of("receive back.csv")
-    scene()
-  })
-}
-
 fn lost_invoice_refusal(invoice: Str) -> CommandResult {
   refusal(
     "invoice {invoice} for order 1 was recorded here, but isn't in the ledger. "
@@ -1124,15 +1168,6 @@ test "status and export read a linked ledger.json" {
     write_file("/tmp/ledger.json", contents_of("ledger.json"))
     link_ledger_to("/tmp/ledger.json")
     expect commands.map(output_of) == before
-  })
-}
-
-// Leaves one order away, and a rewrite that calls for a cancellation and another order.
-fn with_a_rewrite_pending(scene: fn()) {
-  in_studio(() => {
-    _ = output_of("order")
-    rewrite("staden", "byn")
-    scene()
   })
 }
 
@@ -1296,29 +1331,6 @@ test "a hidden file in ledger.pending isn't put in the outbox" {
     write_file("ledger.pending/{each("", "nordord/")}.DS_Store", "")
     expect output_of("order") == ["No new orders or notices"]
   })
-}
-
-// Runs `order`, after a dry run that has to say the same, and takes its files out of the outbox.
-fn collect_post(policy: Policy) -> List<Document> {
-  var command = "order"
-  if policy.may_top_up { command += " --top-up" }
-  if not policy.holds_back { command += " --no-hold" }
-  before = contents_of("ledger.json")
-  promised = output_of("{command} --dry-run")
-  expect contents_of("ledger.json") == before
-
-  report = output_of(command)
-  expect report.filter(line => not line.starts_with("Wrote ")) == promised[..promised.size - 1]
-
-  var post = List<Document>()
-  for line in report {
-    path = line.strip_prefix("Wrote ") else continue
-    [_, vendor, name] = path.split('/').list() else panic("it should be in a vendor's folder")
-    post.push(Document { vendor, name, contents: contents_of(path) })
-    remove_file(path)
-  }
-
-  post
 }
 
 fn expect_progress_as_in(plain: Model) {
