@@ -57,6 +57,10 @@ test "a color opens `color`" {
   expect verdict(source, "Große <#ff0000>Gefahr</color>") == "sound"
 }
 
+test "a slash straight after a tag's name is part of the name" {
+  expect verdict("<b/>Nej</b/>", "</b/>Nein<b/>") == "has </b/> too early"
+}
+
 table Tag    | text: Str     | opens: Str | closes: Str {
   bold       | "<b>"         | "b"        | ""
   end_bold   | "</b>"        | ""         | "b"

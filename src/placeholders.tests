@@ -49,24 +49,25 @@ test "unnumbered placeholders of any kind have to stay in order" {
   expect check("{first} har {second}", "{second} hat {first}") == :reordered
 }
 
-table Value | text: Str  | takes_next_argument: Bool {
-  string    | "%s"       | true
-  number    | "%d"       | true
-  hex       | "#%06x"    | true
-  share     | "%.1f%%"   | true
-  bare      | `{}`       | true
-  formatted | `{:x}`     | true
-  aligned   | `{:0>6}`   | true
-  second    | `{a}_%u`   | true
-  numbered  | "%1$d"     | false
-  indexed   | `{0}`      | false
-  padded    | `{0:>6}`   | false
-  named     | `{{namn}}` | false
-  date      | `{dag:%d}` | false
-  fixed     | "3"        | false
-  percent   | "120%"     | false
-  escaped   | "%%s"      | false
-  braces    | `{{}}`     | false
+table Value | text: Str   | takes_next_argument: Bool {
+  string    | "%s"        | true
+  number    | "%d"        | true
+  hex       | "#%06x"     | true
+  share     | "%.1f%%"    | true
+  bare      | `{}`        | true
+  formatted | `{:x}`      | true
+  aligned   | `{:0>6}`    | true
+  second    | `{a}_%u`    | true
+  numbered  | "%1$d"      | false
+  indexed   | `{0}`       | false
+  padded    | `{0:>6}`    | false
+  named     | `{{namn}}`  | false
+  date      | `{dag:%d}`  | false
+  in_name   | `{item_%d}` | false
+  fixed     | "3"         | false
+  percent   | "120%"      | false
+  escaped   | "%%s"       | false
+  braces    | `{{}}`      | false
 }
 
 table Place | before: Str  | after: Str {
