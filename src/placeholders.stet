@@ -26,46 +26,70 @@ pub fn split(text: Str) -> Parts {
 }
 
 const openers = ascii_set("\{<%")
-const name_enders = ascii_set("\{} \t\n")
+const brace_enders = ascii_set("\{} \t\n")
 const tag_enders = ascii_set("<>\n")
 const format_options = ascii_set("0123456789$.+-#")
 const flags = ascii_set("+-#")
+const length_modifiers = ascii_set("l")
 const hex_digits = ascii_set("0123456789abcdefABCDEF")
 
-// Returns the size of the placeholder that `rest` starts with, if it starts with one.
-fn leading_size(rest: [u8], follows_digit: Bool) -> Int? {
-  opener = try rest.first()
-  inside = rest[1..]
-  match opener {
-    '{' if inside.starts_with("\{") => {
-      name_size = try inside[1..].find_in(name_enders)
-      if name_size > 0 and inside[1 + name_size..].starts_with("}}") { name_size + 4 } else { none }
-    }
-    '{' => {
-      end = try inside.find_in(name_enders)
-      if inside[end] == '}' { end + 2 } else { none }
-    }
-    '<' if inside.starts_with("#") => {
-      end = inside.skip(1, hex_digits)
-      if end > 1 and inside.get(end) == '>' { end + 2 } else { none }
-    }
-    '<' => {
-      (initial, _) = try (inside.strip_prefix("/") else inside).decode_char(0)
-      end = try inside.find_in(tag_enders)
-      if is_swedish_letter(initial) and inside[end] == '>' { end + 2 } else { none }
-    }
-    '%' => {
-      options = inside[..inside.skip(0, format_options)]
-      if is_percentage(options, follows_digit) { return none }
-      end = inside.skip(options.size, "l")
-      match try inside.get(end) {
-        's' | 'd' | 'f' => end + 2
-        'i' | 'u' | 'x' if not follows_digit => end + 2  // "50%ige" is prose.
-        else => none
-      }
-    }
+// Returns the size of the placeholder that `text` starts with, if it starts with one.
+fn leading_size(text: [u8], follows_digit: Bool) -> Int? {
+  after = match text {
+    ['{', '{', ..] => after_double_braces(text)
+    ['{', ..] => after_braces(text)
+    ['<', '#', ..] => after_color(text)
+    ['<', ..] => after_tag(text)
+    ['%', ..] => after_printf(text, follows_digit)
     else => none
   }
+
+  text.size - (try after).size
+}
+
+// Each of the next five reads one form from the start of `text`, and returns what comes after it.
+
+fn after_double_braces(text: [u8]) -> [u8]? {
+  (name, rest) = try cut_before(try text.strip_prefix("\{\{"), brace_enders)
+  if name.is_empty() { none } else { rest.strip_prefix("}}") }
+}
+
+fn after_braces(text: [u8]) -> [u8]? {
+  (_, rest) = try cut_before(try text.strip_prefix("\{"), brace_enders)
+  rest.strip_prefix("}")
+}
+
+fn after_color(text: [u8]) -> [u8]? {
+  (digits, rest) = cut_after_run(try text.strip_prefix("<#"), hex_digits)
+  if digits.is_empty() { none } else { rest.strip_prefix(">") }
+}
+
+fn after_tag(text: [u8]) -> [u8]? {
+  (inside, rest) = try cut_before(try text.strip_prefix("<"), tag_enders)
+  (initial, _) = try (inside.strip_prefix("/") else inside).decode_char(0)
+  if is_swedish_letter(initial) { rest.strip_prefix(">") } else { none }
+}
+
+fn after_printf(text: [u8], follows_digit: Bool) -> [u8]? {
+  (options, after_options) = cut_after_run(try text.strip_prefix("%"), format_options)
+  if is_percentage(options, follows_digit) { return none }
+
+  (_, rest) = cut_after_run(after_options, length_modifiers)
+  match try rest.first() {
+    's' | 'd' | 'f' => rest[1..]
+    'i' | 'u' | 'x' if not follows_digit => rest[1..]  // "50%ige" is prose.
+    else => none
+  }
+}
+
+fn cut_before(text: [u8], enders: AsciiSet) -> ([u8], [u8])? {
+  end = try text.find_in(enders)
+  (text[..end], text[end..])
+}
+
+fn cut_after_run(text: [u8], members: AsciiSet) -> ([u8], [u8]) {
+  end = text.skip(0, members)
+  (text[..end], text[end..])
 }
 
 // Other letters are left out, since "<épée>" and "<伝説の剣>" are prose.
