@@ -55,30 +55,22 @@ fn doubles_every_percent(text: Str) -> Bool {
 
 fn has_lone_percent(text: Str) -> Bool { placeholders.split(text).prose.replace("%%", "").has('%') }
 
-// Returns the closing tags that come while no tag of their name is open. `<b/>` and `<b />` don't
-// open `b`, but `<link=shop/>` does open `link`.
+// Returns the closing tags that come while no tag of their name is open.
 fn early_tags(text: Str) -> List<Text> {
   if not text.has('<') { return [] }
 
   var early = List<Text>(), open = Map<Text, Int>()
   for placeholder in placeholders.split(text).placeholders {
-    if placeholder.strip_prefix("</") is some(inside) {
-      edit depth = open.get_or_insert(tag_name(inside), 0)
+    tag = placeholders.as_tag(placeholder) else continue
+    if tag.is_closing {
+      edit depth = open.get_or_insert(tag.name(), 0)
       if depth > 0 { depth -= 1 } else { early.push(placeholder) }
-    } else if placeholder.strip_prefix("<") is some(inside) and not inside.ends_with(" />") {
-      open.increment(tag_name(inside))
+    } else if tag.opens_its_name() {
+      open.increment(tag.name())
     }
   }
 
   early
-}
-
-const name_enders = ascii_set("= \t>")
-
-// `<#ff0000>` is short for `<color=#ff0000>`.
-fn tag_name(inside: Str) -> Str {
-  if inside.starts_with("#") { return "color" }
-  inside[..inside.find_in(name_enders) else panic("a tag ends in >")]
 }
 
 pub fn Fault.message(self) -> Text {

@@ -28,6 +28,7 @@ pub fn split(text: Str) -> Parts {
 const openers = ascii_set("\{<%")
 const brace_enders = ascii_set("\{} \t\n")
 const tag_enders = ascii_set("<>\n")
+const tag_name_enders = ascii_set("= \t>")
 const format_options = ascii_set("0123456789$.+-#")
 const flags = ascii_set("+-#")
 const length_modifiers = ascii_set("l")
@@ -105,11 +106,30 @@ fn is_percentage(options: [u8], follows_digit: Bool) -> Bool {
     or (follows_digit and options.find_in(flags) is not none)
 }
 
+// `body` is all that follows the "<" or "</", including the ">".
+pub type Tag { pub readonly is_closing: Bool, body: Str }
+
+// Takes a placeholder that `split` found, and returns none unless it's a tag or a color.
+pub fn as_tag(placeholder: Str) -> Tag? {
+  if placeholder.strip_prefix("</") is some(body) { return Tag { is_closing: true, body } }
+  Tag { is_closing: false, body: try placeholder.strip_prefix("<") }
+}
+
+// `<#ff0000>` is short for `<color=#ff0000>`. A slash doesn't end a name, so `<b/>` is named `b/`.
+// That's what keeps it from opening `b`.
+pub fn Tag.name(self) -> Str {
+  if @body.starts_with("#") { return "color" }
+  @body[..@body.find_in(tag_name_enders) else panic("a tag ends in >")]
+}
+
+// `<b />` opens nothing, but `<link=shop/>` opens `link`, since that slash belongs to its value.
+pub fn Tag.opens_its_name(self) -> Bool { not @is_closing and not @body.ends_with(" />") }
+
 // Returns the placeholders inside a tag. The added brace closes one that the tag's end cuts short,
 // since `<color=#{:0>6x}>` is taken to end at its first >.
 fn held_by(placeholder: Str) -> List<Text> {
-  inside = placeholder.strip_prefix("<") else return []
-  if inside.find_in(openers) is none { [] } else { split(inside + "}").placeholders }
+  tag = as_tag(placeholder) else return []
+  if tag.body.find_in(openers) is none { [] } else { split(tag.body + "}").placeholders }
 }
 
 pub type Mismatch = missing(Text) | extra(Text) | reordered
