@@ -138,41 +138,17 @@ pub type Mismatch = missing(Text) | extra(Text) | reordered
 pub fn check(source: Str, translation: Str) -> Mismatch? {
   claim (result is none) == agree(split(source).placeholders, split(translation).placeholders)
 
-  // If it finds nothing wrong, no placeholder was lost and none was made up.
-  claim if result is none {
-    every placeholder in split(source).placeholders {
-      split(translation).placeholders.has(placeholder)
-    }
-  }
-
-  claim if result is none {
-    every placeholder in split(translation).placeholders {
-      split(source).placeholders.has(placeholder)
-    }
-  }
-
   mismatch(split(source).placeholders, split(translation).placeholders)
 }
 
 // Each placeholder is used as often in one as in the other, and the unnumbered ones are in order.
 pub spec fn agree(source: [Text], translated: [Text]) -> Bool {
-  source.filter(each => is_unnumbered(each)) == translated.filter(each => is_unnumbered(each))
+  source.filter(each => is_unnumbered_spec(each))
+      == translated.filter(each => is_unnumbered_spec(each))
     and (every placeholder in translated { source.has(placeholder) })
     and every placeholder in source {
       translated.count(each => each == placeholder) == source.count(each => each == placeholder)
     }
-}
-
-spec fn is_unnumbered(placeholder: Text) -> Bool {
-  lacks_number(placeholder) or any held in held_by(placeholder) { lacks_number(held) }
-}
-
-spec fn lacks_number(placeholder: Text) -> Bool {
-  if placeholder.starts_with("%") {
-    not placeholder.has('$')
-  } else {
-    placeholder == "\{}" or placeholder.starts_with("\{:")
-  }
 }
 
 fn mismatch(source: [Text], translated: [Text]) -> Mismatch? {
@@ -196,7 +172,7 @@ fn mismatch(source: [Text], translated: [Text]) -> Mismatch? {
     uses_of(translated, placeholder) == uses_of(source, placeholder)
   }
 
-  if source.filter(is_positional) != translated.filter(is_positional) { return :reordered }
+  if source.filter(is_unnumbered) != translated.filter(is_unnumbered) { return :reordered }
   none
 }
 
@@ -205,16 +181,31 @@ fn uses_of(placeholders: [Text], wanted: Str) -> Int {
 }
 
 // The game fills these in from left to right, so they can't change places.
-fn is_positional(placeholder: Text) -> Bool {
-  claim result == is_unnumbered(placeholder)
+fn is_unnumbered(placeholder: Text) -> Bool {
+  claim result == is_unnumbered_spec(placeholder)
 
   takes_next_argument(placeholder) or held_by(placeholder).any(takes_next_argument)
 }
 
+spec fn is_unnumbered_spec(placeholder: Text) -> Bool {
+  takes_next_argument_spec(placeholder)
+    or any held in held_by(placeholder) { takes_next_argument_spec(held) }
+}
+
 fn takes_next_argument(placeholder: Text) -> Bool {
+  claim result == takes_next_argument_spec(placeholder)
+
   placeholder == "\{}"
     or placeholder.starts_with("\{:")
     or (placeholder.starts_with("%") and not placeholder.has('$'))
+}
+
+spec fn takes_next_argument_spec(placeholder: Text) -> Bool {
+  if placeholder.starts_with("%") {
+    not placeholder.has('$')
+  } else {
+    placeholder == "\{}" or placeholder.starts_with("\{:")
+  }
 }
 
 pub fn Mismatch.message(self) -> Text {
