@@ -48,10 +48,14 @@ fn columns_found(sheet: Str, separator: csv.Separator, columns: [Text]) -> Int {
 // Writes a sheet for people to open. A cell that a spreadsheet would run as a formula, such as the
 // dialogue "- Hej", gets a ' before it. The byte-order mark makes Excel read "åäö" properly.
 pub fn write(header: [Text], rows: [List<Text>]) -> Text {
-  var writer = csv.Writer.for_people(',', List.filled(header.size, csv.ColumnFormat.words))
+  var writer = marking_writer(header.size)
   writer.write_row(header)
   for row in rows { writer.write_row(row) }
   "\u{feff}{writer.take_text()}"
+}
+
+fn marking_writer(columns: Size) -> csv.Writer {
+  csv.Writer.for_people(',', List.filled(columns, csv.ColumnFormat.words))
 }
 
 // Takes off each ' that `write` would have put in this cell, and no others. `csv.unescape_formula`
@@ -60,9 +64,17 @@ pub fn unmarked(cell: Str) -> Text {
   text = csv.unescape_formula(cell)
   if not cell.starts_with("'") { return text }
 
-  sheet = write([text], [])
-  written = sheet.trim_prefix("\u{feff}").trim_prefix("\"")
-  if leading_apostrophes(written) < leading_apostrophes(cell) { "'{text}" } else { text }
+  was_marked = leading_apostrophes(as_written(text)) >= leading_apostrophes(cell)
+  if was_marked { text } else { "'{text}" }
+}
+
+// Returns a row that has just this cell, from where the cell's own text or mark starts. csv has no
+// call that says which cells it marks, so the only way to find out is to write one.
+fn as_written(cell: Str) -> Text {
+  var writer = marking_writer(columns: 1)
+  writer.write_row([cell])
+  row = writer.take_text()
+  row.trim_prefix("\"")
 }
 
 fn leading_apostrophes(text: Str) -> Int { text.bytes.skip(0, "'") }
