@@ -11,6 +11,14 @@ pub data Address { vendor: Text, name: Text }
 
 pub fn Document.address(self) -> Address { Address { vendor: @vendor, name: @name } }
 
+const outbox: Path = "outbox"
+
+pub fn outbox_folder(vendor: Str) -> Path { "{outbox}/{vendor}" }
+pub fn Address.outbox_path(self) -> Path { "{outbox_folder(@vendor)}/{@name}" }
+
+// A Path wouldn't show a name that can't be a file's, which an edited ledger may have.
+pub fn Address.for_report(self) -> Text { "{outbox}/{@vendor}/{@name}" }
+
 pub type Serial = order(Int) | notice(Int)
 
 // A saved document has its number only in its name.

@@ -5,7 +5,7 @@ import io
 import json
 import ./batching { Terms }
 import ./config { Config }
-import ./documents { Address, Document }
+import ./documents { Address, Document, outbox_folder }
 import ./history { History }
 import ./invoices { Entry }
 import ./issued { Issued }
@@ -221,11 +221,13 @@ pub fn left_over(state: Studio) -> List<Address> {
   addresses
 }
 
-fn pending_path(address: Address) -> Path { "ledger.pending/{address.vendor}/{address.name}" }
-fn outbox_path(address: Address) -> Path { "outbox/{address.vendor}/{address.name}" }
+const pending: Path = "ledger.pending"
+
+fn pending_folder(vendor: Str) -> Path { "{pending}/{vendor}" }
+fn pending_path(address: Address) -> Path { "{pending_folder(address.vendor)}/{address.name}" }
 
 fn refuse_if_taken(address: Address) {
-  for path in [outbox_path(address), pending_path(address)] {
+  for path in [address.outbox_path(), pending_path(address)] {
     if io.exists(path) {
       fail error.other("{path} isn't in the ledger. Is ledger.json an old copy?")
     }
@@ -235,18 +237,18 @@ fn refuse_if_taken(address: Address) {
 fn write_pending(document: Document) {
   claim if succeeds { io.save returned _ }
 
-  io.make_folders("ledger.pending/{document.vendor}")
+  io.make_folders(pending_folder(document.vendor))
   io.save(pending_path(document.address()), document.contents)
 }
 
 fn list_pending() -> List<Address> {
   pending_vendors().flat_map(vendor => {
-    visible_names("ledger.pending/{vendor}").map(name => Address { vendor, name })
+    visible_names(pending_folder(vendor)).map(name => Address { vendor, name })
   })
 }
 
 fn pending_vendors() -> List<Text> {
-  if io.exists("ledger.pending") { visible_names("ledger.pending") } else { [] }
+  if io.exists(pending) { visible_names(pending) } else { [] }
 }
 
 // A hidden file is what's left of a save that was cut short, or belongs to a file manager.
@@ -258,15 +260,15 @@ fn visible_names(path: Path) -> List<Text> {
 fn move_to_outbox(address: Address) {
   claim if succeeds { file_details.move returned _ }
 
-  io.make_folders("outbox/{address.vendor}")
-  file_details.move(pending_path(address), outbox_path(address))
+  io.make_folders(outbox_folder(address.vendor))
+  file_details.move(pending_path(address), address.outbox_path())
 }
 
 // If a run stopped just after a move, a power cut could still put the file back to be sent again.
 // The outbox comes first, so that a cut in between can't leave the file in neither folder.
 fn sync_earlier_moves() {
   for vendor in pending_vendors() {
-    if io.exists("outbox/{vendor}") { io.sync("outbox/{vendor}") }
-    io.sync("ledger.pending/{vendor}")
+    if io.exists(outbox_folder(vendor)) { io.sync(outbox_folder(vendor)) }
+    io.sync(pending_folder(vendor))
   }
 }

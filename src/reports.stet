@@ -48,7 +48,7 @@ pub fn of_dry_run(left_over: [Address]) -> Text {
 }
 
 fn list_files(lead: Str, addresses: [Address]) -> Text {
-  addresses.map(address => "{lead} outbox/{address.vendor}/{address.name}\n").join("")
+  addresses.map(address => "{lead} {address.for_report()}\n").join("")
 }
 
 pub fn of_returned(file_name: Str, rows: [Checked]) -> Text {
