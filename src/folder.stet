@@ -93,6 +93,16 @@ fn save_issued(record: Issued) {
   io.save("issued.json", json.encode(record))
 }
 
+// The ledger comes first, since a crash that left issued.json ahead would make it look old.
+fn save_ledger_and_issued(state: Studio) {
+  save(state)
+  save_issued(issued.of(state))
+}
+
+spec fn has_issued_caught_up() -> Bool {
+  last save(saved) returned _ and last save_issued(record) returned _ and record == issued.of(saved)
+}
+
 // Two folders that shared a ledger would each have their own lock, and could both order at once.
 fn refuse_if_linked() {
   if file_details.metadata("ledger.json", follow: false)?.kind == :link {
@@ -137,54 +147,34 @@ pub fn load_latest() -> Studio {
 // moved to the outbox once the ledger no longer owes it. So a vendor can't be sent what the ledger
 // doesn't know, and the run after a crash adds just the files that never reached the outbox.
 pub fn change<T, E>(action: fn(edit Studio) -> T fails E) -> (T, List<Address>) {
+  // The ledger is read only under the lock, and not even a lock is made for one that's a link.
+  claim before io.lock { is_known_not_to_be_linked() }
   claim before load() { io.lock returned _ }
   claim before read_issued() { io.lock returned _ }
-  claim before write_pending(document) {
-    last save(saved) returned _ and saved.unwritten.has(document)
-  }
 
-  // Not even a lock is made for a ledger that's a link.
-  claim before io.lock { is_known_not_to_be_linked() }
-
-  // Nothing that reaches the outbox can be written again.
-  claim before move_to_outbox(_) { last save(saved) returned _ and saved.unwritten.is_empty() }
-
-  // issued.json only ever follows a saved ledger, so a crash can't leave it ahead.
-  claim before save_issued(record) { last save(saved) returned _ and record == issued.of(saved) }
-
-  // An old copy of the ledger is never changed, and never sets issued.json back.
-  claim before save(_) { last load_latest returned _ }
-  claim before save_issued(_) { last load_latest returned _ }
-
-  // No file is written or sent until issued.json has caught up.
-  claim before write_pending(_) {
-    last save(saved) returned _
-      and last save_issued(record) returned _
-      and record == issued.of(saved)
-  }
-
-  claim before move_to_outbox(_) {
-    last save(saved) returned _
-      and last save_issued(record) returned _
-      and record == issued.of(saved)
-  }
-
-  // No command drops an invoice's entry or an order's terms.
+  // An old copy is never changed, and no command drops an invoice's entry or an order's terms.
   claim before save(saved) {
     last load_latest returned loaded
       and loaded.invoices.is_prefix_of(saved.invoices)
       and loaded.terms.is_prefix_of(saved.terms)
   }
 
-  // No change is reported until issued.json has all of the saved ledger's invoices.
-  claim if succeeds {
-    last save(saved) returned _
-      and last save_issued(record) returned _
-      and record.invoices == saved.invoices
+  // issued.json only ever follows a saved ledger, and an old copy never sets it back.
+  claim before save_issued(record) {
+    last load_latest returned _ and last save(saved) returned _ and record == issued.of(saved)
   }
 
-  // A change that makes no documents, as `receive` does, is saved too.
-  claim if succeeds { save returned _ }
+  // A file is written only while the saved ledger owes it, and sent only once that owes none.
+  claim before write_pending(document) {
+    has_issued_caught_up() and last save(saved) returned _ and saved.unwritten.has(document)
+  }
+
+  claim before move_to_outbox(_) {
+    has_issued_caught_up() and last save(saved) returned _ and saved.unwritten.is_empty()
+  }
+
+  // No change is reported until it's in both files, even one that makes no documents.
+  claim if succeeds { has_issued_caught_up() }
 
   // What's reported as written was written.
   claim if succeeds {
@@ -197,21 +187,14 @@ pub fn change<T, E>(action: fn(edit Studio) -> T fails E) -> (T, List<Address>) 
   first_new = state.unwritten.size
   outcome = action(edit state)
   for document in state.unwritten[first_new..] { refuse_if_taken(document.address()) }
-  save(state)
-  save_issued(issued.of(state))
+  save_ledger_and_issued(state)
 
   owed = replace(edit state.unwritten, [])
   for document in owed { write_pending(document) }
   was_unconfirmed = replace(edit state.has_unconfirmed_invoice, false)
-  if was_unconfirmed or not owed.is_empty() {
-    save(state)
-    save_issued(issued.of(state))
-  }
+  if was_unconfirmed or not owed.is_empty() { save_ledger_and_issued(state) }
 
-  sync_earlier_moves()
-  addresses = list_pending()
-  for address in addresses { move_to_outbox(address) }
-  (outcome, addresses)
+  (outcome, move_all_to_outbox())
 }
 
 // Returns the files that an interrupted run didn't get into the outbox.
@@ -254,6 +237,14 @@ fn pending_vendors() -> List<Text> {
 // A hidden file is what's left of a save that was cut short, or belongs to a file manager.
 fn visible_names(path: Path) -> List<Text> {
   io.list_names(path).filter(name => not name.starts_with("."))
+}
+
+// Empties ledger.pending/, whichever run filled it, and returns the files that were moved.
+fn move_all_to_outbox() -> List<Address> {
+  sync_earlier_moves()
+  addresses = list_pending()
+  for address in addresses { move_to_outbox(address) }
+  addresses
 }
 
 // It isn't a plain rename, since the outbox may be a link to another disk.
