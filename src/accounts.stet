@@ -129,11 +129,8 @@ pub fn record(edit state: Studio, entry: Entry) -> Receipt {
     if latest_amount(old state.invoices, entry.order, entry.reference) == entry.amount {
       identical(state, old state)
     } else {
-      identical(state, Studio {
-        ..old state,
-        invoices: state.invoices,
-        has_unconfirmed_invoice: true,
-      }) and state.invoices == old state.invoices + [entry]
+      identical(state, Studio { ..old state, invoices: state.invoices })
+        and state.invoices == old state.invoices + [entry]
     }
   }
 
@@ -161,11 +158,7 @@ pub fn record(edit state: Studio, entry: Entry) -> Receipt {
   due = add(account.figures.due, -increase)
   receipt = Receipt { entry, due, currency: account.terms.currency }
   if increase > 0 and due < 0 { fail Overbilled { refused: receipt } }
-  if increase != 0 {
-    state.invoices.push(entry)
-    state.has_unconfirmed_invoice = true
-  }
-
+  if increase != 0 { state.invoices.push(entry) }
   receipt
 }
 

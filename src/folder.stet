@@ -38,9 +38,13 @@ pub data Saved {
 
 pub Saved is json.Json { is_saved = true }
 
-fn encode(state: Studio) -> Text {
-  Studio { ledger, history, notices_sent, unwritten, terms, invoices, has_unconfirmed_invoice } =
-    state
+// An invoice is unconfirmed until a run has safely saved it in issued.json too, and until then an
+// old copy of the ledger could lose it unnoticed. It isn't enough to find it in issued.json, since
+// a power cut can still undo a save that was interrupted.
+pub type Loaded { pub state: Studio, has_unconfirmed_invoice: Bool }
+
+fn encode(state: Studio, has_unconfirmed_invoice: Bool) -> Text {
+  Studio { ledger, history, notices_sent, unwritten, terms, invoices } = state
   json.encode(Saved {
     items: ledger.items,
     history,
@@ -52,18 +56,21 @@ fn encode(state: Studio) -> Text {
   })
 }
 
-fn decode(contents: [u8]) -> Studio {
+fn decode(contents: [u8]) -> Loaded {
   Saved { items, history, notices_sent, unwritten, terms, invoices, has_unconfirmed_invoice } =
     json.decode_saved<Saved>(contents)
   var ledger = Ledger()
   for item in take items { _ = ledger.add(item) }
-  Studio { ledger, history, notices_sent, unwritten, terms, invoices, has_unconfirmed_invoice }
+  state = Studio { ledger, history, notices_sent, unwritten, terms, invoices }
+  Loaded { state, has_unconfirmed_invoice }
 }
 
-pub fn start_ledger() { io.save_new("ledger.json", encode(Studio {})) }
+pub fn start_ledger() {
+  io.save_new("ledger.json", encode(Studio {}, has_unconfirmed_invoice: false))
+}
 
 // A missing ledger isn't taken for an empty one, since the whole game would be ordered again.
-pub fn load() -> Studio {
+pub fn load() -> Loaded {
   contents = io.read("ledger.json") catch io.Error { reason: :missing, .. } {
     fail error.other(
       "there's no ledger.json here. Restore it, or run `batches init` for a new game"
@@ -73,10 +80,10 @@ pub fn load() -> Studio {
   decode(contents) catch e { fail error.other("ledger.json: {e}") }
 }
 
-fn save(state: Studio) {
+fn save(state: Studio, has_unconfirmed_invoice: Bool) {
   claim if succeeds { io.save returned _ }
 
-  io.save("ledger.json", encode(state))
+  io.save("ledger.json", encode(state, has_unconfirmed_invoice))
 }
 
 fn read_issued() -> Issued {
@@ -94,13 +101,23 @@ fn save_issued(record: Issued) {
 }
 
 // The ledger comes first, since a crash that left issued.json ahead would make it look old.
-fn save_ledger_and_issued(state: Studio) {
-  save(state)
+fn save_ledger_and_issued(state: Studio, has_unconfirmed_invoice: Bool) {
+  save(state, has_unconfirmed_invoice)
   save_issued(issued.of(state))
 }
 
 spec fn has_issued_caught_up() -> Bool {
-  last save(saved) returned _ and last save_issued(record) returned _ and record == issued.of(saved)
+  last save(saved, _) returned _
+    and last save_issued(record) returned _
+    and record == issued.of(saved)
+}
+
+// Either this run has saved them in issued.json, or an earlier one had confirmed them all.
+spec fn are_confirmed(invoices: [Entry]) -> Bool {
+  (last save_issued(record) returned _ and record.invoices == invoices)
+    or (last load_latest returned loaded
+      and loaded.state.invoices == invoices
+      and not loaded.has_unconfirmed_invoice)
 }
 
 // Two folders that shared a ledger would each have their own lock, and could both order at once.
@@ -115,7 +132,7 @@ spec fn is_known_not_to_be_linked() -> Bool {
 }
 
 // Refuses an old copy of the ledger, or a link in its place.
-pub fn load_latest() -> Studio {
+pub fn load_latest() -> Loaded {
   // A reader has no lock. In this order, another run can't make the ledger look old to it.
   claim before load() { read_issued returned _ }
 
@@ -125,19 +142,19 @@ pub fn load_latest() -> Studio {
   // It has every order and notice that was issued, and every invoice and change to one.
   claim if succeeds {
     last read_issued returned record
-      and record.last_order <= result.ledger.last_order()
-      and record.last_notice <= result.notices_sent
-      and record.invoices.is_prefix_of(result.invoices)
+      and record.last_order <= result.state.ledger.last_order()
+      and record.last_notice <= result.state.notices_sent
+      and record.invoices.is_prefix_of(result.state.invoices)
   }
 
   refuse_if_linked()
   so_far = read_issued()
-  var state = load()
-  if so_far.check(state) is some(old_copy) { fail old_copy }
+  var loaded = load()
+  if so_far.check(loaded.state) is some(old_copy) { fail old_copy }
 
   // A copy that was made after an interrupted run still owes files that may since have been sent.
-  state.unwritten.retain(document => not so_far.has_written(document))
-  state
+  loaded.state.unwritten.retain(document => not so_far.has_written(document))
+  loaded
 }
 
 // Every command that changes the ledger goes through here. Returns the action's result, and the
@@ -153,24 +170,29 @@ pub fn change<T, E>(action: fn(edit Studio) -> T fails E) -> (T, List<Address>) 
   claim before read_issued() { io.lock returned _ }
 
   // An old copy is never changed, and no command drops an invoice's entry or an order's terms.
-  claim before save(saved) {
+  claim before save(saved, _) {
     last load_latest returned loaded
-      and loaded.invoices.is_prefix_of(saved.invoices)
-      and loaded.terms.is_prefix_of(saved.terms)
+      and loaded.state.invoices.is_prefix_of(saved.invoices)
+      and loaded.state.terms.is_prefix_of(saved.terms)
+  }
+
+  // The ledger always says truthfully whether it has an unconfirmed invoice.
+  claim before save(saved, has_unconfirmed_invoice) {
+    has_unconfirmed_invoice != are_confirmed(saved.invoices)
   }
 
   // issued.json only ever follows a saved ledger, and an old copy never sets it back.
   claim before save_issued(record) {
-    last load_latest returned _ and last save(saved) returned _ and record == issued.of(saved)
+    last load_latest returned _ and last save(saved, _) returned _ and record == issued.of(saved)
   }
 
   // A file is written only while the saved ledger owes it, and sent only once that owes none.
   claim before write_pending(document) {
-    has_issued_caught_up() and last save(saved) returned _ and saved.unwritten.has(document)
+    has_issued_caught_up() and last save(saved, _) returned _ and saved.unwritten.has(document)
   }
 
   claim before move_to_outbox(_) {
-    has_issued_caught_up() and last save(saved) returned _ and saved.unwritten.is_empty()
+    has_issued_caught_up() and last save(saved, _) returned _ and saved.unwritten.is_empty()
   }
 
   // No change is reported until it's in both files, even one that makes no documents.
@@ -183,18 +205,32 @@ pub fn change<T, E>(action: fn(edit Studio) -> T fails E) -> (T, List<Address>) 
 
   refuse_if_linked()
   _lock = io.lock("ledger.lock")
-  var state = load_latest()
-  first_new = state.unwritten.size
+  var loaded = load_latest()
+  edit state = loaded.state
+  (documents_before, invoices_before) = (state.unwritten.size, state.invoices.size)
   outcome = action(edit state)
-  for document in state.unwritten[first_new..] { refuse_if_taken(document.address()) }
-  save_ledger_and_issued(state)
+  for document in state.unwritten[documents_before..] { refuse_if_taken(document.address()) }
+  has_unconfirmed_invoice = loaded.has_unconfirmed_invoice or state.invoices.size > invoices_before
+  save_ledger_and_issued(state, has_unconfirmed_invoice)
 
-  owed = replace(edit state.unwritten, [])
-  for document in owed { write_pending(document) }
-  was_unconfirmed = replace(edit state.has_unconfirmed_invoice, false)
-  if was_unconfirmed or not owed.is_empty() { save_ledger_and_issued(state) }
+  // That ledger tells the next run what's left to do if this one stops. Its invoices are now safe
+  // in issued.json, so once its documents are written, it's saved again with nothing left.
+  if has_unconfirmed_invoice or not state.unwritten.is_empty() {
+    for document in state.unwritten { write_pending(document) }
+    state.unwritten = []
+    save_ledger_and_issued(state, has_unconfirmed_invoice: false)
+  }
 
   (outcome, move_all_to_outbox())
+}
+
+// Shows `view` a ledger whose invoices can't be lost unnoticed, since whoever sees one won't record
+// it again. It writes only if a run stopped before confirming one, and then returns as `change`
+// does.
+pub fn view_confirmed<T: Owned, E>(view: fn(Studio) -> T fails E) -> (T, List<Address>) {
+  loaded = load_latest()
+  if loaded.has_unconfirmed_invoice { return change((edit latest) => view(latest)) }
+  (view(loaded.state), [])
 }
 
 // Returns the files that an interrupted run didn't get into the outbox.

@@ -50,7 +50,7 @@ fn order(options: OrderOptions) -> Text {
 
   policy = Policy { may_top_up: options.top_up, holds_back: not options.no_hold }
   if options.dry_run {
-    var state = folder.load_latest()
+    var state = folder.load_latest().state
     left_over = folder.left_over(state)
     return reports.of_round(run_round(edit state, policy)) + reports.of_dry_run(left_over)
   }
@@ -98,7 +98,7 @@ fn invoice(entry: invoices.Entry) -> u8 {
 }
 
 fn overview() -> Text {
-  state = folder.load()
+  state = folder.load().state
   current = folder.read_lines()
   settings = folder.read_config()
   reports.of_counts(settings.languages().map(language => {
@@ -117,7 +117,7 @@ fn settings_with(language: Str) -> Config {
 
 fn statuses_in(language: Str) -> List<status.LineStatus> {
   settings = settings_with(language)
-  status.of_all(folder.load(), folder.read_lines(), language, settings.hold, today())
+  status.of_all(folder.load().state, folder.read_lines(), language, settings.hold, today())
 }
 
 fn export(language: Str, options: ExportOptions) -> Text {
@@ -127,16 +127,12 @@ fn export(language: Str, options: ExportOptions) -> Text {
   if not options.draft { return reports.of_finished(statuses_in(language)) }
 
   settings = settings_with(language)
-  reports.of_draft(drafts.of(folder.load(), folder.read_lines(), language, settings.hold, today()))
+  state = folder.load().state
+  reports.of_draft(drafts.of(state, folder.read_lines(), language, settings.hold, today()))
 }
 
 fn account(order_number: Int?) -> Text {
-  state = folder.load_latest()
-  if not state.has_unconfirmed_invoice { return statement(state, order_number) }
-
-  // An old copy of the ledger could still lose the invoice unnoticed, and whoever sees it here
-  // won't record it again. So the work of the run that stopped is finished first.
-  (text, written) = folder.change((edit latest) => statement(latest, order_number))
+  (text, written) = folder.view_confirmed(state => statement(state, order_number))
   text + reports.of_written(written)
 }
 

@@ -10,7 +10,7 @@ import ./lines { Line }
 import ./words
 
 // `unwritten` has the documents that may not have been written as files yet. Orders from earlier
-// releases have no `terms`. An invoice is unconfirmed until it's known to be safely in issued.json.
+// releases have no `terms`.
 pub data Studio {
   ledger: Ledger = Ledger(),
   history: History = History {},
@@ -18,7 +18,6 @@ pub data Studio {
   unwritten: List<Document> = [],
   terms: List<Terms> = [],
   invoices: List<Entry> = [],
-  has_unconfirmed_invoice: Bool = false,
 }
 
 pub data Policy { may_top_up: Bool = false, holds_back: Bool = true }
