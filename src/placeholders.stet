@@ -6,6 +6,7 @@ pub data Parts { prose: Text, placeholders: List<Text> }
 
 pub fn split(text: Str) -> Parts {
   var parts = Parts { prose: "", placeholders: [] }, copied = 0, at = 0
+  parts.prose.reserve(text.size)
   while at < text.size {
     rest = text.bytes[at..]
     follows_digit = at > 0 and text.bytes[at - 1].is_digit()
