@@ -1,28 +1,99 @@
 # batches
 
-Orders only the game text that translators haven't already been sent. It holds back lines that keep
-changing, discounts those that resemble earlier ones, waits for each vendor's minimum, cancels what
-changes while it's away, and checks the placeholders in what comes back. It keeps an account of each
-order, and checks invoices against it.
+`batches` is a command for a Swedish game studio whose writers keep changing the dialogue while outside
+vendors translate it. It orders only the text that hasn't already been sent, takes a discount on lines
+that resemble earlier ones, and waits until there's enough work for each vendor's minimum. It cancels
+work that's no longer needed, checks the placeholders in what comes back, and checks invoices against
+what each order has cost.
 
-## Try it
+## The words that it uses
+
+- A **line** of the game has an id, a text and a context. The text and context are its **wording**.
+- An **item** is one wording that has been ordered in one language. It has a number on its order sheet.
+- A translation is **sound** if it passes the checks under "What a translation has to keep".
+- An item is **away** while the vendor still owes a sound translation of it, and so is its line.
+- A line is **finished** once its current wording has a sound translation. A translation of a wording
+  that has left the game is **outdated**.
+- A line that's still to be sent is **held** if it has changed too often lately to be worth sending
+  yet. Otherwise it's **waiting** for the next order.
+- The **ledger** is the file that remembers every item, translation and invoice.
+
+## From an order to an invoice
+
+Build the program, and make a copy of the example game, which has five lines and two vendors:
 
     stet build -o tmp/batches
+    export PATH="$PWD/tmp:$PATH"
     cp -r example tmp/game && cd tmp/game
 
-    ../batches init       # once for each game
-    ../batches order      # orders German and French; Japanese waits for its vendor's minimum
-    cp outbox/nordord/order-0001-de.csv back.csv    # now fill in its translation column
-    ../batches receive back.csv
-    ../batches status     # counts the lines that are finished, away, held and waiting
-    ../batches status de  # lists the unfinished ones
-    ../batches export de  # prints the finished ones, as id,text
-    ../batches export de --draft    # prints every line, for a test build
-    ../batches account    # shows what each order costs, and what's due
+Start a ledger, which you do once for each game, and place the first order. German and French go to
+nordord, and Japanese waits for kotoba's minimum. You send the files in outbox/ to the vendor yourself.
+
+    $ batches init
+    $ batches order
+    Order 1 to nordord: 36 words, 54.50 SEK
+    Waiting for kotoba's minimum: 18 words, 36.76 EUR short
+    Wrote outbox/nordord/order-0001-de.csv
+    Wrote outbox/nordord/order-0001-estimate.txt
+    Wrote outbox/nordord/order-0001-fr.csv
+
+The vendor fills in a sheet's `translation` column and sends it back. The example comes with such a
+sheet, in which one row is still blank and one has lost a placeholder. The other three are kept.
+
+    $ batches receive returned-de.csv
+    returned-de.csv: 3 accepted, 1 refused, 1 blank
+      row 3, item 2: the translation is missing {name}
+    (exit code 1)
+
+Now a writer changes a word. That line's French is still away, so the next run cancels it. The new
+wording is too little work for an order of its own.
+
+    $ sed -i.bak s/staden/byn/ lines.csv
+    $ batches order
+    Notice 1 to nordord: cancel 1 item
+    Waiting for nordord's minimum: 18 words, 28.40 SEK short
+    Waiting for kotoba's minimum: 18 words, 36.76 EUR short
+    Wrote outbox/nordord/notice-0001-cancel.csv
+
+`status` counts the lines in each state, or lists one language's unfinished lines. `export` prints the
+finished ones for the game.
+
+    $ batches status
+    language  finished  away  held  waiting
+    de               2     2     0        1
+    fr               0     4     0        1
+    ja               0     0     0        5
+    $ batches status de
+    gate.closed  waiting
+    home.hello   away in order 1, as item 2
+    smith.price  away in order 1, as item 3
+    $ batches export de
+    id,text
+    smith.yes,Klar.
+    guard.yes,Klar.
+
+Then nordord bills the whole estimate, though much of the order is still away. That invoice is refused,
+and one for just the delivered work is recorded.
+
+    $ batches account 1
+    language  band    state      words    SEK
+    de        new     delivered     10  15.00
+    de        new     away           7  10.50
+    de        repeat  delivered      1   0.45
+    fr        new     away           8  13.20
+    fr        new     canceled       9   3.71
+    fr        repeat  away           1   0.50
+    top-up                               6.64
+    total                           36  50.00
+    $ batches invoice 1 F-17 54.50
+    Refused invoice F-17 for order 1: due would be -39.05 SEK
+    (exit code 1)
+    $ batches invoice 1 F-17 15.45
+    Recorded invoice F-17 for order 1: due is 0.00 SEK
 
 `order` takes `--dry-run` to change nothing, `--top-up` to send small batches and pay the minimum,
-and `--no-hold` to send lines that are still changing. The exit code is 1 if `receive` refused a row
-(it keeps the others) or `invoice` refused an invoice, and 2 if a command couldn't be carried out.
+and `--no-hold` to send held lines. The exit code is 1 if `receive` refused a row or `invoice` refused
+an invoice, as marked above, and 2 if a command couldn't be carried out.
 
 ## A draft for test builds
 
@@ -40,25 +111,9 @@ A translation is passed over if `receive` would refuse it, either for the text t
 for the line's current text. So if a writer adds `{name}` to a line, it's in Swedish until there's a
 translation that has `{name}`. A draft saves nothing, and works on an old copy of the ledger.
 
-## Checking an invoice
+## Accounts and invoices
 
-Say that nordord bills order 1's whole estimate, 54.50, though one line was canceled and much of the
-rest is still away:
-
-    $ batches account 1
-    language  band    state      words    SEK
-    de        new     delivered     10  15.00
-    de        new     away           7  10.50
-    de        repeat  delivered      1   0.45
-    fr        new     away           8  13.20
-    fr        new     canceled       9   3.71
-    fr        repeat  away           1   0.50
-    top-up                               6.64
-    total                           36  50.00
-    $ batches invoice 1 F-17 54.50
-    Refused invoice F-17 for order 1: due would be -39.05 SEK
-    $ batches invoice 1 F-17 15.45
-    Recorded invoice F-17 for order 1: due is 0.00 SEK
+`account` shows what each order costs and what's due, and `account 1` shows order 1 in detail.
 
 An item is **delivered** if it has a sound translation, even one that's outdated or came after a
 cancellation. Otherwise it's **canceled** or **away**. An order's **cost** is the price of what's

@@ -1,5 +1,5 @@
 #!/bin/sh
-# Takes the example through an order, a rewrite, a return and an invoice, with the built program.
+# Fills in an order sheet that the built program wrote, and returns it after a line was canceled.
 set -eu
 
 cp "$(dirname "$0")/../example/lines.csv" "$(dirname "$0")/../example/settings.json" .
@@ -32,7 +32,6 @@ grep -q ',close,88,.*Nachts darf' outbox/nordord/order-0002-de.csv
 "$PROGRAM" export de > out
 printf 'id,text\nsmith.yes,Klar.\nguard.yes,Klar.\n' | diff - out
 
-# This is the invoice in README.md.
 "$PROGRAM" account 1 > out
 expect_line 'fr        new     canceled       9   3.71'
 code=0
