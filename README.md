@@ -95,6 +95,72 @@ and one for just the delivered work is recorded.
 and `--no-hold` to send held lines. The exit code is 1 if `receive` refused a row or `invoice` refused
 an invoice, as marked above, and 2 if a command couldn't be carried out.
 
+## The working folder
+
+- **lines.csv** is the writers' current text, in UTF-8, with the columns `id`, `text` and `context`.
+- **settings.json** gives each vendor's minimum for an order, rate per word for each language, and
+  percentage off in each band (none unless given). Its `cancel_fee` is the whole percentage that it
+  charges for canceled work (0 unless given). A line is held back while it has changed `changes`
+  times in the last `days` days (2 in 7 unless given). See example/settings.json.
+- **ledger.json** remembers every order, translation and invoice. Back it up. Don't let an earlier
+  release `order` or `receive` here, since it would drop the prices and the invoices. If it's a
+  symbolic link, `order` (even a dry run), `receive`, `account` and `invoice` exit with 2 and change
+  nothing, though `status` and `export` work. Share the whole folder instead. That can be reached
+  through a link, and outbox/ can be one.
+- **ledger.pending/** has the files that are on their way to the outbox. Leave it alone, and keep it
+  with ledger.json.
+- **issued.json** has the numbers of the last order and notice, and every change to an invoice. Leave
+  it as it is when you restore ledger.json. A folder that lacks it gets one from its next real
+  `order`, `receive` or `invoice`.
+- **outbox/VENDOR/** gets the files for you to send: order sheets, estimates, and notices that cancel
+  items or reinstate them. You can move them away once they're sent.
+
+## Price bands
+
+Each ordered line is in one band, which decides its discount.
+
+| Band | The line |
+|-|-|
+| exact | has the same text as one that's been translated for another context |
+| repeat | has the same text as one higher up in the same sheet |
+| close | is 85% to 99% like a translated line |
+| similar | is 75% to 84% like one |
+| new | is none of those |
+
+The first band that fits applies. Likeness is the share of the longer line's words that need no
+edit, and the sheet shows the earlier translation beside the line.
+
+## What a translation has to keep
+
+Placeholders are `{name}` and `{{name}}`, tags such as `<b>` and `</b>`, colors such as `<#ff0000>`,
+and `%s`, `%d`, `%f`, `%i`, `%u` and `%x`, also as `%1$s`, `%.2f`, `%+d`, `%-10s` or `%ld`. Straight
+after a digit, as in "50%ige", `%i`, `%u` and `%x` are prose. So is a % with more than one point, as in
+"99%...snart". A tag's name begins with a to z, å, ä or ö, in either case, so `<épée>` is prose.
+
+A translation has to have each placeholder as often as its source does, and no others. Unnumbered ones
+such as `%s` and `{}` have to stay in order, and a tag that holds one, such as `<color=%s>`, is itself
+unnumbered. Other tags, such as `<sprite=3>` and `<sprite=%1$d>`, may move. After that, `receive`
+refuses:
+- **A spreadsheet error,** unless the source begins with `#`. That's a cell which, trimmed, is `#N/A`,
+  or begins with `#`, has no space and ends in `?` or `!`.
+- **A lone %,** which is neither doubled nor in a placeholder, if the source has `%%` and no lone %.
+- **A closing tag that's too early,** since no tag of its name is open, unless it's also too early in
+  the source. `<color=red>` and `<#ff0000>` both open `color`.
+
+**For writers:** `<suckar djupt>` is a tag and is never translated, so put stage directions in
+parentheses.
+
+**For translators:** our sheets put a ' before a cell that a spreadsheet would run or convert, such
+as `- Hello!` or `1/2`. `receive` takes a ' off only where a sheet would have put one, so `'80s music`
+is kept as typed. But `'+5 Strength'` looks just like a marked cell, and loses its first '. To keep
+it, type `''+5 Strength'`. The same goes for a ' between a line break, tab, comma or semicolon and
+one of `+-=@`. A translation that's already kept doesn't change until its sheet is received again.
+
+An older ledger may have a translation that `receive` would now refuse, or take as blank. It stays
+there, but finishes no line and is never a match, and its item is neither canceled nor ordered again.
+`status` counts the line as away, and `status de` says why. To mend it, `receive` a sound row for
+that item.
+
 ## A draft for test builds
 
 `export de --draft` prints `id,text` with a row for every current line, in the writers' order:
@@ -127,69 +193,6 @@ amount, and 0 removes the invoice. A reference is compared exactly, and can serv
 
 Orders from earlier releases have no prices, so `account` only names them and they take no invoices.
 
-## The working folder
-
-- **lines.csv** is the writers' current text, in UTF-8, with the columns `id`, `text` and `context`.
-- **settings.json** gives each vendor's minimum for an order, rate per word for each language, and
-  percentage off in each band (none unless given). Its `cancel_fee` is the whole percentage that it
-  charges for canceled work (0 unless given). A line is held back while it has changed `changes`
-  times in the last `days` days (2 in 7 unless given). See example/settings.json.
-- **ledger.json** remembers every order, translation and invoice. Back it up. Don't let an earlier
-  release `order` or `receive` here, since it would drop the prices and the invoices. If it's a
-  symbolic link, `order` (even a dry run), `receive`, `account` and `invoice` exit with 2 and change
-  nothing, though `status` and `export` work. Share the whole folder instead. That can be reached
-  through a link, and outbox/ can be one.
-- **ledger.pending/** has the files that are on their way to the outbox. Leave it alone, and keep it
-  with ledger.json.
-- **issued.json** has the numbers of the last order and notice, and every change to an invoice. Leave
-  it as it is when you restore ledger.json. A folder that lacks it gets one from its next real
-  `order`, `receive` or `invoice`.
-- **outbox/VENDOR/** gets the files for you to send: order sheets, estimates, and notices that cancel
-  items or reinstate them. You can move them away once they're sent.
-
-| Band | The line |
-|-|-|
-| exact | has the same text as one that's been translated for another context |
-| repeat | has the same text as one higher up in the same sheet |
-| close | is 85% to 99% like a translated line |
-| similar | is 75% to 84% like one |
-| new | is none of those |
-
-The first band that fits applies. Likeness is the share of the longer line's words that need no
-edit, and the sheet shows the earlier translation beside the line.
-
-## What a translation has to keep
-
-Placeholders are `{name}` and `{{name}}`, tags such as `<b>` and `</b>`, colors such as `<#ff0000>`,
-and `%s`, `%d`, `%f`, `%i`, `%u` and `%x`, also as `%1$s`, `%.2f`, `%+d`, `%-10s` or `%ld`. Straight
-after a digit, as in "50%ige", `%i`, `%u` and `%x` are prose. So is a % with more than one point, as in
-"99%...snart". A tag's name begins with a to z, å, ä or ö, in either case, so `<épée>` is prose.
-
-A translation has to have each placeholder as often as its source does, and no others. Unnumbered ones
-such as `%s` and `{}` have to stay in order, and a tag that holds one, such as `<color=%s>`, is itself
-unnumbered. Other tags, such as `<sprite=3>` and `<sprite=%1$d>`, may move. After that, `receive`
-refuses:
-- **A spreadsheet error,** unless the source begins with `#`. That's a cell which, trimmed, is `#N/A`,
-  or begins with `#`, has no space and ends in `?` or `!`.
-- **A lone %,** which is neither doubled nor in a placeholder, if the source has `%%` and no lone %.
-- **A closing tag that's too early,** since no tag of its name is open, unless it's also too early in
-  the source. `<color=red>` and `<#ff0000>` both open `color`.
-
-**For writers:** `<suckar djupt>` is a tag and is never translated, so put stage directions in
-parentheses. Braces with a space inside, such as `{player name}` or `{{ name }}`, aren't checked, so
-a translation can lose them.
-
-**For translators:** our sheets put a ' before a cell that a spreadsheet would run or convert, such
-as `- Hello!` or `1/2`. `receive` takes a ' off only where a sheet would have put one, so `'80s music`
-is kept as typed. But `'+5 Strength'` looks just like a marked cell, and loses its first '. To keep
-it, type `''+5 Strength'`. The same goes for a ' between a line break, tab, comma or semicolon and
-one of `+-=@`. A translation that's already kept doesn't change until its sheet is received again.
-
-An older ledger may have a translation that `receive` would now refuse, or take as blank. It stays
-there, but finishes no line and is never a match, and its item is neither canceled nor ordered again.
-`status` counts the line as away, and `status de` says why. To mend it, `receive` a sound row for
-that item.
-
 ## If ledger.json is an old copy
 
 If ledger.json lacks an order, a notice, an invoice or a change to one, `order`, `receive`, `account`
@@ -204,7 +207,22 @@ If it's lost, you can go on deliberately:
    already have before you send the new files, and have them return only the new sheets.
 4. Record the lost invoices again, once their work has been received.
 
-Restoring the whole folder can't be noticed, since issued.json goes back too.
+## Limits
+
+- With 100,000 lines in ten languages, a command takes 1 to 8 seconds and up to 1.8 GB of memory.
+  Ordering after half of them were rewritten takes about 30 seconds. A single line with tens of
+  thousands of words or tags adds seconds of its own.
+- `order` can take minutes if the game has hundreds of long texts, such as books of 1,000 words, or
+  tens of thousands of lines from one pattern, such as descriptions that differ only in their numbers.
+- `[b]`, `$name`, `%c` and `</>` aren't checked, and nor are braces with a space inside, such as
+  `{player name}` or `{{ name }}`. A translation can lose any of them.
+- The default hold never holds anything if `order` runs only once a week, since each run records at
+  most one change to a line.
+- A tab-separated lines.csv has to have its quotes escaped as in any CSV file, so `"Hej"` is written
+  `"""Hej"""`. Otherwise the quotes can be dropped, or several rows joined, without warning.
+- Restoring the whole folder can't be noticed, since issued.json goes back too.
+- Runs take turns only within one folder, so don't share ledger.json by a hard link or a copy, which
+  isn't noticed.
 
 ## What's proved, and what's only tested
 
@@ -212,7 +230,7 @@ The proofs are about what one run decides from the ledger, lines and settings th
 the files and reports then contain is only tested. The proofs say nothing of a run that panics or runs
 out of memory.
 
-Proved:
+These rules are proved:
 - **Ordering once.** The ledger never has a text and context twice for one language, and never
   forgets an item. A run's orders hold just the items that it adds to the ledger, and each order's
   files are queued to be written.
@@ -260,37 +278,40 @@ Proved:
 - **Links.** The ledger is changed or ordered from only after a look for a symbolic link has found
   none. That it's ledger.json that's looked at is only tested.
 
-Checked each time, since ledger.json could have been edited: on loading it, that nothing is ordered
-twice, and on working out an account, that each row has just the words and the amount of the estimate.
-That an unedited ledger always passes the second check is only tested.
+Since ledger.json could have been edited, two things are checked on every use. Loading it checks that
+nothing is ordered twice, and working out an account checks that each row has just the words and the
+amount of the estimate. That an unedited ledger always passes the second check is only tested.
 
-Only tested:
-- Finding placeholders, counting words, putting "å" and line breaks in one form, and choosing a
-  line's match and band. The search is compared with trying every earlier line.
-- Recognizing a blank cell, a spreadsheet error, a lone % and a closing tag that's too early.
-- That `receive` takes off just the ' marks that our own sheet would have put in a cell.
-- That ledger.json and issued.json are read back just as they were saved, and that `init` never
+The rest is only tested:
+- **Reading text.** Tests cover finding placeholders, counting words, putting "å" and line breaks in
+  one form, and choosing a line's match and band. The search is compared with trying every earlier line.
+- **Returned cells.** Tests cover recognizing a blank cell, a spreadsheet error, a lone % and a closing
+  tag that's too early. `receive` takes off just the ' marks that our own sheet would have put there.
+- **Saved files.** ledger.json and issued.json are read back just as they were saved, and `init` never
   replaces a ledger. Every rule that spans several runs relies on both.
-- Giving each order and notice the next number, and finding a ledger's last order. Noticing an old
-  copy relies on those.
-- Reading each file, and laying out and addressing the sheets, estimates, notices and reports. That
-  includes the counts of held lines, and what `export` prints, with or without `--draft`.
-- Gathering each order's items for the table of all orders, that table's totals, the order in which
-  invoices are listed, and that `account` refuses an old copy or a link.
-- The command line, and handing the proved rules the right lines, settings, options and day.
-- That a kill, a power cut, a failing disk or two runs at once can't lose an order or place it twice,
-  and that each file reaches the outbox once. NOTES.md has the exception. Runs take turns only within
-  one folder, so don't share ledger.json by a hard link or a copy, which isn't noticed.
-- That none of those makes the ledger look like an old copy, and that no file comes twice when an
-  earlier ledger is put back.
-- That none of those, even with an earlier ledger put back, loses an invoice unnoticed once a command
-  has shown it, and that two invoices at once can't together pass what's due.
+- **Numbering.** Each order and notice gets the next number, and a ledger's last order is found
+  correctly. Noticing an old copy relies on both.
+- **Files and reports.** Tests cover reading each file, and laying out and addressing the sheets,
+  estimates, notices and reports. That includes the counts of held lines, and what `export` prints,
+  with or without `--draft`.
+- **Accounts.** The table of all orders gathers each order's items and adds up its totals, and invoices
+  are listed in order. `account` refuses an old copy or a link.
+- **The command line.** It hands the proved rules the right lines, settings, options and day.
+- **Failures.** A kill, a power cut, a failing disk or two runs at once can't lose an order, place it
+  twice or make the ledger look like an old copy. Each file reaches the outbox once, even when an
+  earlier ledger is put back, apart from the exception in NOTES.md.
+- **Failures and invoices.** None of those failures, even with an earlier ledger put back, loses an
+  invoice unnoticed once a command has shown it. Two invoices at once can't together pass what's due.
 
 Generated histories of edits, orders, returns, drafts and invoices are also compared with a plain
 model, both in memory and through the command line. They have two vendors with their own rates,
 discounts and minimums, fees that change, languages that move, careless translators, and broken
 translations that are already in the ledger.
 
-With 100,000 lines in ten languages, a command takes 1 to 8 seconds and up to 1.8 GB of memory.
-Ordering after half of the lines were rewritten takes about 30 seconds. A single line with tens of
-thousands of words or tags adds seconds of its own.
+## Working on it
+
+`stet prove` proves the rules, and `stet test --scripts` runs every test. Each module's tests are beside
+it in src/, and share the helpers in src/fixtures.tests. The tests in src/scenes/ run whole commands,
+with a file for each subject, and share the helpers in src/main.tests. The plain model is in
+src/model.tests. The scripts in test/ run the built program, and one of them runs the example on this
+page. NOTES.md has the rules that must always hold, and the finer ones that this page leaves out.

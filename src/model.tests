@@ -1,6 +1,6 @@
 // Plays writers and vendors against the program, and compares it with a plain model of the spec.
-// A vendor knows only what's in the files that it's sent. main.tests plays the same histories
-// through the command line.
+// A vendor knows only what's in the files that it's sent. scenes/histories.tests plays the same
+// histories through the command line.
 import csv
 import ./accounts
 import ./config
